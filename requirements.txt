@@ -1,0 +1,1 @@
+# files: legacy/condo_count.py

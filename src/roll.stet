@@ -1,0 +1,61 @@
+// The owner roll. Python still reads the file, and what it returns is checked here.
+import ./input { BadLine, People }
+import ./legacy { Legacy, RollRow }
+import ./threshold { Weight }
+
+// This leaves room in a Weight for the older count, which can count a unit twice.
+const max_total: Weight = 4_000_000_000
+
+pub type Share = Weight where it > 0
+
+// Joint owners are in the roll's order.
+pub data Unit { building: Text, share: Share, owners: List<Text> }
+
+// The units by their ids.
+pub type Roll = Map<Text, Unit>
+
+pub fn read_roll(text: Str, edit people: People) -> Roll {
+  var roll = Roll(), total: Weight = 0
+  for row in Legacy.read_roll(text) {
+    line = row.line
+    if row.id.is_empty() { fail BadLine { line, reason: "the unit is blank" } }
+    if roll.has(row.id) {
+      fail BadLine { line, reason: "unit {row.id} is listed twice" }
+    }
+
+    unit = read_unit(row, edit people)
+    if unit.share > max_total - total {
+      fail BadLine { line, reason: "the shares add up to more than four billion" }
+    }
+
+    total += unit.share
+    roll[row.id] = unit
+  }
+
+  if roll.is_empty() {
+    fail BadLine { line: 1, reason: "no units follow the header" }
+  }
+
+  roll
+}
+
+fn read_unit(row: RollRow, edit people: People) -> Unit {
+  line = row.line
+  if row.building.is_empty() { fail BadLine { line, reason: "the building is blank" } }
+
+  share = read_share(row.share) else fail BadLine {
+    line,
+    reason: "expected a share above 0, up to four billion, in at most 9 decimal places",
+  }
+
+  var owners = List<Text>()
+  for name in row.owners { owners.push_unique(people.identify(name, line)) }
+  if owners.is_empty() { fail BadLine { line, reason: "unit {row.id} has no owner" } }
+
+  Unit { building: row.building, share, owners }
+}
+
+fn read_share(text: Str) -> Share? { Share.of(try Weight.read(text)) }
+
+// Each building once, in the roll's order.
+pub fn buildings(roll: Roll) -> List<Text> { Set.of(roll.map((_, unit) => unit.building)).keys() }
