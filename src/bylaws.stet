@@ -1,0 +1,46 @@
+// The voting rules that an association supplies, as a JSON file.
+import json { Json }
+import ./threshold { Threshold }
+
+pub data Bylaws {
+  quorum: List<QuorumRule> where not it.is_empty(), "needs at least one rule",
+  abstentions_count_for_quorum: Bool,
+  joint_owners: JointRule,
+  proxies: ProxyRules,
+  kinds: Map<Text, ApprovalRules>,  // What each kind of motion needs.
+}
+
+Bylaws is Json
+
+pub type Measure = shares | units
+
+pub data QuorumRule { count: Measure, needs: Threshold }
+
+// What the votes in favor are measured against.
+pub type Base =
+  | cast     // The votes for and against, so an abstention is left out.
+  | present  // Abstentions too, so an abstention works like a vote against.
+  | roll     // Every unit, so staying home does as well.
+
+pub data ApprovalRule { count: Measure, needs: Threshold, of: Base, in_each_building: Bool = false }
+
+pub type ApprovalRules = List<ApprovalRule> where not it.is_empty(), "needs at least one rule"
+
+// How the ballots of a unit's owners become one vote. An owner who casts none has no say.
+pub type JointRule =
+  | unanimous
+  | majority
+  | first_named  // The one who is named first on the roll decides.
+
+pub type Signers = any_owner | all_owners
+pub type Holders = anyone | owners
+
+pub data ProxyRules {
+  signed_by: Signers,
+  held_by: Holders,
+  valid_days: Size? = none,
+  max_per_holder: Size? = none,
+}
+
+// An unknown field is refused, since skipping a misspelled one would drop a rule unnoticed.
+pub fn read_bylaws(text: Str) -> Bylaws { json.decode_strict<Bylaws>(text) }

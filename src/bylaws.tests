@@ -1,0 +1,34 @@
+const sample: Text = `
+  {
+    "quorum": [{"count": "shares", "needs": "more than 50%"}],
+    "abstentions_count_for_quorum": true,
+    "joint_owners": "first_named",
+    "proxies": {"signed_by": "all_owners", "held_by": "anyone", "valid_days": 90},
+    "kinds": {"amendment": [{"count": "units", "needs": "at least 2/3", "of": "roll"}]}
+  }
+  `
+
+test "bylaws are read" {
+  bylaws = read_bylaws("{each("", "\u{feff}")}{sample}")
+  expect bylaws.quorum.map(rule => "{rule.needs}") == ["more than 1/2"]
+  expect bylaws.proxies == ProxyRules { signed_by: :all_owners, held_by: :anyone, valid_days: 90 }
+  expect bylaws.kinds["amendment"]
+    is [ApprovalRule { count: :units, of: :roll, in_each_building: false, .. }]
+}
+
+test "a mistake is refused, with its place" {
+  (right, wrong, path) = each(
+    ("valid_days", "valid_day", "proxies.valid_day"),
+    ("90", "-1", "proxies.valid_days"),
+    ("2/3", "3/2", "kinds.amendment[0].needs"),
+    (`"joint_owners": "first_named",`, "", "joint_owners"),
+    (`{"count": "shares", "needs": "more than 50%"}`, "", "quorum"),
+    (`{"count": "units", "needs": "at least 2/3", "of": "roll"}`, "", "kinds.amendment"),
+  )
+  expect read_bylaws(sample.replace(right, wrong)) fails json.Error { path, .. }
+}
+
+test "a kind can't be defined twice" {
+  again = `"kinds": {"amendment": [{"count": "units", "needs": "at least 1/3", "of": "cast"}], `
+  expect read_bylaws(sample.replace(`"kinds": {`, again)) fails json.Error { .. }
+}
