@@ -1,0 +1,104 @@
+// Turns the ballots on a motion into one vote for each unit.
+import ./bylaws { JointRule }
+import ./roll { Roll, Share }
+
+pub type Choice = yes | no | abstain
+pub data Ballot { unit: Text, voter: Text, choice: Choice }
+pub type Vote = absent | by_owners(Choice) | by_proxy(Choice)
+
+pub fn Vote.choice(self) -> Choice? {
+  match self {
+    :by_owners(choice) | :by_proxy(choice) => choice
+    :absent => none
+  }
+}
+
+pub data UnitVote { unit: Text, building: Text, share: Share, vote: Vote }
+
+pub fn resolve_all(
+  roll: Roll,
+  ballots: [Ballot],
+  holders: Map<Text, Text>,
+  rule: JointRule,
+) -> List<UnitVote> {
+  // Each unit appears just once, with its own share, and only its own ballots decide its vote.
+  claim result.size == roll.size
+  claim every at, entry in result {
+    entry.unit == roll.key_at(at)
+      and entry.share == roll.value_at(at).share
+      and entry.building == roll.value_at(at).building
+  }
+
+  claim every at, entry in result {
+    entry.vote == resolve(
+      roll.value_at(at).owners,
+      ballots.filter(ballot => ballot.unit == entry.unit),
+      holders.get(entry.unit),
+      rule,
+    )
+  }
+
+  by_unit = ballots.group_by(ballot => ballot.unit)
+  roll.map((id, unit) => {
+    vote = if by_unit.get(id) is some(own) {
+      resolve(unit.owners, own, holders.get(id), rule)
+    } else {
+      :absent
+    }
+
+    UnitVote { unit: id, building: unit.building, share: unit.share, vote }
+  })
+}
+
+// `ballots` are all for one unit, and `holder` is its authorized stand-in.
+pub fn resolve(owners: [Text], ballots: [Ballot], holder: Str?, rule: JointRule) -> Vote {
+  claim (result is :by_owners(_)) == any ballot in ballots { owners.has(ballot.voter) }
+
+  // No vote for or against is made up, or taken from somebody who had no right to cast it.
+  claim if result is :by_owners(choice) and choice is not :abstain {
+    any ballot in ballots { owners.has(ballot.voter) and ballot.choice == choice }
+  }
+
+  claim if result is :by_proxy(choice) {
+    any ballot in ballots { holder == ballot.voter and ballot.choice == choice }
+  }
+
+  claim if result is :absent {
+    every ballot in ballots { holder != ballot.voter }
+  }
+
+  from_owners = ballots.filter(ballot => owners.has(ballot.voter))
+  if not from_owners.is_empty() { return :by_owners(joint_choice(owners, from_owners, rule)) }
+
+  from_holder = ballots.first_where(ballot => holder == ballot.voter) else return :absent
+  :by_proxy(from_holder.choice)
+}
+
+// Once an owner has voted, the vote is the same as if there were no proxy and nobody else's ballot.
+pub proof fn an_owner_overrides_a_proxy(
+  owners: [Text],
+  ballots: [Ballot],
+  holder: Str,
+  rule: JointRule,
+) {
+  require any ballot in ballots { owners.has(ballot.voter) }
+
+  claim resolve(owners, ballots, holder, rule)
+    == resolve(owners, ballots.filter(ballot => owners.has(ballot.voter)), none, rule)
+}
+
+// If the rule doesn't settle the owners' disagreement, the unit abstains.
+fn joint_choice(owners: [Text], ballots: [Ballot], rule: JointRule) -> Choice {
+  deciding = match rule {
+    :unanimous => ballots.first_where(ballot => support(ballots, ballot.choice) == ballots.size)
+    :majority => ballots.first_where(ballot => 2 * support(ballots, ballot.choice) > ballots.size)
+    :first_named =>
+      ballots.min_by(ballot => owners.find(ballot.voter) else panic("an owner cast it"))
+  }
+
+  deciding?.choice else :abstain
+}
+
+fn support(ballots: [Ballot], choice: Choice) -> Int {
+  ballots.count(ballot => ballot.choice == choice)
+}
