@@ -1,0 +1,90 @@
+// A meeting's motions, and the ballots that were cast on them.
+import csv
+import json { Json }
+import time { Date }
+import ./bylaws { ApprovalRules, Bylaws }
+import ./input { BadLine, People }
+import ./roll { Roll, buildings }
+import ./votes { Ballot, Choice }
+
+pub data Motion {
+  id: Text,
+  title: Text,
+  kind: Text,
+  approvals: ApprovalRules,
+  buildings: List<Text>,  // Those that a rule for each building applies to.
+  ballots: List<Ballot> = [],
+}
+
+pub data Meeting { date: Date, motions: Map<Text, Motion> }
+
+data Agenda { date: Date, motions: List<AgendaItem> }
+data AgendaItem { id: Text, title: Text, kind: Text, buildings: List<Text>? = none }
+Agenda is Json
+
+pub data BadMotion { id: Text, reason: Text }
+
+pub fn read_agenda(text: Str, roll: Roll, bylaws: Bylaws) -> Meeting {
+  agenda = json.decode_strict<Agenda>(text)
+  known = buildings(roll)
+  var motions = Map<Text, Motion>()
+  for item in agenda.motions {
+    id = item.id
+    if motions.has(id) { fail BadMotion { id, reason: "its id is used twice" } }
+
+    approvals = bylaws.kinds.get(item.kind)
+      else fail BadMotion { id, reason: "the bylaws have no kind named {item.kind}" }
+    motions[id] = Motion {
+      id,
+      title: item.title,
+      kind: item.kind,
+      approvals,
+      buildings: affected_buildings(item, approvals, known),
+    }
+  }
+
+  Meeting { date: agenda.date, motions }
+}
+
+fn affected_buildings(item: AgendaItem, approvals: ApprovalRules, known: [Text]) -> List<Text> {
+  id = item.id
+  named = item.buildings else return known
+  if not approvals.any(rule => rule.in_each_building) {
+    fail BadMotion { id, reason: "it names buildings, but its kind needs no building's approval" }
+  }
+
+  if named.is_empty() {
+    fail BadMotion { id, reason: "its list of buildings is empty" }
+  }
+
+  if named.first_where(name => not known.has(name)) is some(name) {
+    fail BadMotion { id, reason: "building {name} isn't on the roll" }
+  }
+
+  known.filter(name => named.has(name))
+}
+
+data BallotRow { motion: Text, unit: Text, voter: Text, choice: Text }
+BallotRow is csv.Csv
+
+pub fn Meeting.read_ballots(edit self, text: Str, roll: Roll, edit people: People) {
+  var seen = Set<(Text, Text, Text)>()
+  input.each_row<BallotRow>(text, (row, line) => {
+    edit motion = @motions.get(row.motion)
+      else fail BadLine { line, reason: "motion {row.motion} isn't on the agenda" }
+    if not roll.has(row.unit) {
+      fail BadLine { line, reason: "unit {row.unit} isn't on the roll" }
+    }
+
+    choice = Choice.from_name(row.choice.lower_ascii())
+      else fail BadLine { line, reason: "the choice must be yes, no or abstain" }
+
+    // Nothing says which of two ballots the voter meant, so that's for the tellers to settle.
+    voter = people.identify(row.voter, line)
+    if not seen.add((row.motion, row.unit, voter)) {
+      fail BadLine { line, reason: "{voter} has already voted for unit {row.unit} on this motion" }
+    }
+
+    motion.ballots.push(Ballot { unit: row.unit, voter, choice })
+  })
+}

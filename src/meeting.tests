@@ -1,0 +1,60 @@
+const rules: Text = `
+  {
+    "quorum": [{"count": "shares", "needs": "more than 1/2"}],
+    "abstentions_count_for_quorum": true,
+    "joint_owners": "unanimous",
+    "proxies": {"signed_by": "any_owner", "held_by": "anyone"},
+    "kinds": {
+      "plain": [{"count": "units", "needs": "more than 1/2", "of": "cast"}],
+      "local": [{"count": "units", "needs": "more than 1/2", "of": "cast", "in_each_building": true}]
+    }
+  }
+  `
+
+// Reads a meeting whose motions all have the id A, and the given fields.
+fn meeting_of(motions: [Str], ballots: Str = "") -> Meeting {
+  var people = People()
+  units = roll.read_roll("unit,building,share,owners\n1,East,1,Ann\n2,West,1,Bo", edit people)
+  items = motions.map(fields => `{"id": "A", "title": "Paint", ` + fields + "}").join(",")
+  agenda = `{"date": "2027-03-31", "motions": [` + items + "]}"
+  var meeting = read_agenda(agenda, units, bylaws.read_bylaws(rules))
+  meeting.read_ballots("motion,unit,voter,choice\n{ballots}", units, edit people)
+  meeting
+}
+
+test "a motion affects every building unless it names some" {
+  expect meeting_of([`"kind": "local"`]).motions["A"].buildings == ["East", "West"]
+  expect meeting_of([`"kind": "local", "buildings": ["West"]`]).motions["A"].buildings == ["West"]
+}
+
+test "a motion that doesn't fit the bylaws or the roll is refused" {
+  (fields, reason) = each(
+    (`"kind": "odd"`, "the bylaws have no kind named odd"),
+    (`"kind": "local", "buildings": []`, "its list of buildings is empty"),
+    (`"kind": "local", "buildings": ["North"]`, "building North isn't on the roll"),
+    (
+      `"kind": "plain", "buildings": ["West"]`,
+      "it names buildings, but its kind needs no building's approval",
+    ),
+  )
+  expect meeting_of([fields]) fails BadMotion { id: "A", reason }
+  expect meeting_of([`"kind": "plain"`, `"kind": "local"`]) fails BadMotion {
+    reason: "its id is used twice",
+    ..,
+  }
+}
+
+test "a ballot is read whatever its case and spacing" {
+  expect meeting_of([`"kind": "plain"`], "A, 1, ann , Yes").motions["A"].ballots
+    == [Ballot { unit: "1", voter: "Ann", choice: :yes }]
+}
+
+test "a bad ballot is refused, with its line" {
+  (row, reason) = each(
+    ("B,1,Ann,yes", "motion B isn't on the agenda"),
+    ("A,9,Ann,yes", "unit 9 isn't on the roll"),
+    ("A,2,Bo,maybe", "the choice must be yes, no or abstain"),
+    ("A,1,ANN,no", "Ann has already voted for unit 1 on this motion"),
+  )
+  expect meeting_of([`"kind": "plain"`], "A,1,Ann,yes\n{row}") fails BadLine { line: 3, reason }
+}
