@@ -1,0 +1,137 @@
+// The exact count of a motion.
+import ./bylaws { ApprovalRule, Base, Bylaws, Measure }
+import ./meeting { Motion }
+import ./tally { Tally, power_for, total_power }
+import ./threshold { Margin, Threshold, Weight }
+import ./votes { UnitVote }
+
+pub table Outcome | words: Str {
+  passed          | "passes"
+  failed          | "fails"
+  no_quorum       | "no quorum"
+}
+
+pub type Purpose = quorum(counts_abstentions: Bool) | approval(Base)
+
+// One threshold that a motion has to meet, in one building or else in the whole association.
+pub data Requirement { purpose: Purpose, measure: Measure, threshold: Threshold, building: Text? }
+
+pub data Check { requirement: Requirement, tally: Tally }
+
+pub fn Check.part(self) -> Weight {
+  match @requirement.purpose {
+    :quorum(true) => @tally.yes + @tally.no + @tally.abstain
+    :quorum(false) => @tally.yes + @tally.no
+    :approval(_) => @tally.yes
+  }
+}
+
+pub fn Check.whole(self) -> Weight {
+  match @requirement.purpose {
+    :approval(:cast) => @tally.yes + @tally.no
+    :approval(:present) => @tally.yes + @tally.no + @tally.abstain
+    :approval(:roll) | :quorum(_) => @tally.total
+  }
+}
+
+pub fn Check.is_met(self) -> Bool { @requirement.threshold.is_met(@part(), @whole()) }
+pub fn Check.margin(self) -> Margin { @requirement.threshold.margin(@part(), @whole()) }
+
+pub data Count { checks: List<Check>, outcome: Outcome }
+
+pub fn count_motion(bylaws: Bylaws, motion: Motion, votes: [UnitVote]) -> Count {
+  claim (result.outcome is :no_quorum) == not has_quorum(bylaws, votes)
+  claim (result.outcome is :passed) == (has_quorum(bylaws, votes) and is_approved(motion, votes))
+
+  checks = quorum_checks(bylaws, votes) + approval_checks(motion, votes)
+  Count { outcome: outcome_after(checks.filter(check => not check.is_met())), checks }
+}
+
+pub fn outcome_after(missed: [Check]) -> Outcome {
+  if missed.any(check => check.requirement.purpose is :quorum(_)) { return :no_quorum }
+  if missed.is_empty() { :passed } else { :failed }
+}
+
+fn quorum_checks(bylaws: Bylaws, votes: [UnitVote]) -> List<Check> {
+  claim every check in result { check.requirement.purpose is :quorum(_) }
+  claim has_quorum(bylaws, votes) == every check in result { check.is_met() }
+
+  purpose = Purpose.quorum(bylaws.abstentions_count_for_quorum)
+  bylaws.quorum.map(
+    rule => check_of(
+      Requirement { purpose, measure: rule.count, threshold: rule.needs, building: none },
+      votes,
+    )
+  )
+}
+
+fn approval_checks(motion: Motion, votes: [UnitVote]) -> List<Check> {
+  claim every check in result { check.requirement.purpose is :approval(_) }
+  claim is_approved(motion, votes) == every check in result { check.is_met() }
+
+  motion.approvals.flat_map(rule => rule_checks(rule, motion.buildings, votes))
+}
+
+fn rule_checks(rule: ApprovalRule, buildings: [Text], votes: [UnitVote]) -> List<Check> {
+  claim every check in result { check.requirement.purpose is :approval(_) }
+  claim is_satisfied(rule, buildings, votes) == every check in result { check.is_met() }
+
+  if not rule.in_each_building { return [approval_check(rule, none, votes)] }
+  buildings.map(building => approval_check(rule, building, votes))
+}
+
+fn approval_check(rule: ApprovalRule, building: Text?, votes: [UnitVote]) -> Check {
+  claim result.requirement.purpose is :approval(_)
+  claim result.is_met() == approves(rule, votes, building)
+
+  check_of(
+    Requirement {
+      purpose: :approval(rule.of),
+      measure: rule.count,
+      threshold: rule.needs,
+      building,
+    },
+    votes,
+  )
+}
+
+fn check_of(take requirement: Requirement, votes: [UnitVote]) -> Check {
+  Check { tally: Tally.of(votes, requirement.measure, requirement.building), requirement }
+}
+
+// The rest says what the bylaws mean, for the claims. It uses none of the code above.
+
+spec fn has_quorum(bylaws: Bylaws, votes: [UnitVote]) -> Bool {
+  every rule in bylaws.quorum {
+    cast = power_for(:yes, votes, rule.count, none) + power_for(:no, votes, rule.count, none)
+    abstaining = power_for(:abstain, votes, rule.count, none)
+    attending = if bylaws.abstentions_count_for_quorum { cast + abstaining } else { cast }
+    reaches(rule.needs, attending, total_power(votes, rule.count, none))
+  }
+}
+
+spec fn is_approved(motion: Motion, votes: [UnitVote]) -> Bool {
+  every rule in motion.approvals { is_satisfied(rule, motion.buildings, votes) }
+}
+
+spec fn is_satisfied(rule: ApprovalRule, buildings: [Text], votes: [UnitVote]) -> Bool {
+  if not rule.in_each_building { return approves(rule, votes, none) }
+  every building in buildings { approves(rule, votes, building) }
+}
+
+spec fn approves(rule: ApprovalRule, votes: [UnitVote], building: Text?) -> Bool {
+  yes = power_for(:yes, votes, rule.count, building)
+  cast = yes + power_for(:no, votes, rule.count, building)
+  whole = match rule.of {
+    :cast => cast
+    :present => cast + power_for(:abstain, votes, rule.count, building)
+    :roll => total_power(votes, rule.count, building)
+  }
+
+  reaches(rule.needs, yes, whole)
+}
+
+spec fn reaches(needs: Threshold, part: Int, whole: Int) -> Bool {
+  (have, need) = (part * needs.denominator, whole * needs.numerator)
+  part > 0 and (have > need or (have == need and needs.comparison is :at_least))
+}

@@ -1,0 +1,56 @@
+// Adds up the units' votes, by share or by unit.
+import ./bylaws { Measure }
+import ./threshold { Weight }
+import ./votes { Choice, UnitVote }
+
+// `total` includes the absent units.
+pub data Tally { yes: Weight = 0, no: Weight = 0, abstain: Weight = 0, total: Weight = 0 }
+
+// A unit's voting power, in the smallest steps of a Weight. It has none in another building's vote.
+pub spec fn power(entry: UnitVote, measure: Measure, building: Text?) -> Int {
+  if building is some(name) and name != entry.building { return 0 }
+  if measure is :shares { entry.share.units } else { 1_000_000_000 }
+}
+
+pub spec fn power_for(choice: Choice, votes: [UnitVote], measure: Measure, building: Text?) -> Int {
+  votes.sum(entry => if entry.vote.choice() == choice {
+    power(entry, measure, building)
+  } else {
+    0
+  })
+}
+
+pub spec fn total_power(votes: [UnitVote], measure: Measure, building: Text?) -> Int {
+  votes.sum(entry => power(entry, measure, building))
+}
+
+// Tallies one building, or with none, the whole association.
+pub fn Tally.of(votes: [UnitVote], measure: Measure, building: Text?) -> Tally {
+  claim result.yes.units == power_for(:yes, votes, measure, building)
+  claim result.no.units == power_for(:no, votes, measure, building)
+  claim result.abstain.units == power_for(:abstain, votes, measure, building)
+  claim result.total.units == total_power(votes, measure, building)
+
+  // There are never more votes than there is ownership.
+  claim result.yes.units + result.no.units + result.abstain.units <= result.total.units
+
+  var tally = Tally {}
+  for entry in votes {
+    if building is some(name) and name != entry.building { continue }
+
+    weight: Weight = match measure {
+      :shares => entry.share
+      :units => 1
+    }
+
+    tally.total += weight
+    match entry.vote.choice() {
+      some(:yes) => tally.yes += weight
+      some(:no) => tally.no += weight
+      some(:abstain) => tally.abstain += weight
+      none => {}
+    }
+  }
+
+  tally
+}
