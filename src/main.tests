@@ -1,0 +1,75 @@
+import server/scenarios { CommandResult, read_file, run_command, write_file }
+
+const roll_csv: Str = embed "../sample/roll.csv"
+const bylaws_json: Str = embed "../sample/bylaws.json"
+const agenda_json: Str = embed "../sample/meeting/agenda.json"
+const ballots_csv: Str = embed "../sample/meeting/ballots.csv"
+const proxies_csv: Str = embed "../sample/meeting/proxies.csv"
+const sample_report: Str = embed "../sample/report.txt"
+
+fn with_sample(scene: fn()) {
+  files = [
+    ("roll.csv", roll_csv),
+    ("bylaws.json", bylaws_json),
+    ("m/agenda.json", agenda_json),
+    ("m/ballots.csv", ballots_csv),
+    ("m/proxies.csv", proxies_csv),
+  ]
+  scenarios.run(main, autostart: false, files: files.map(x => (x.0, x.1.bytes)), scene)
+}
+
+fn run_count() -> CommandResult { run_command("roll.csv bylaws.json m") }
+
+fn amend(file: Str, from: Str, to: Str) {
+  write_file(file, (read_file(file) else panic("it's in the sample")).replace(from, to))
+}
+
+test "the sample meeting gives the sample report" with scenarios {
+  with_sample(() => {
+    expect run_count() == CommandResult { stdout: sample_report }
+  })
+}
+
+test "a mistake names its file, and nothing is counted" with scenarios {
+  (file, from, to, message) = each(
+    ("roll.csv", "E2,", "E1,", "line 3: unit E1 is listed twice"),
+    ("roll.csv", "share", "size", "line 1: expected one column named share"),
+    (
+      "bylaws.json",
+      `{"count": "shares", "needs": "more than 50%"}`,
+      "",
+      `"quorum": needs at least one rule`,
+    ),
+    ("m/agenda.json", "removal", "recall", "motion 5: the bylaws have no kind named recall"),
+    ("m/ballots.csv", "1,E2", "1,E9", "line 4: unit E9 isn't on the roll"),
+    ("m/proxies.csv", "revoked", "notes", "line 1: expected a column named revoked"),
+  )
+  with_sample(() => {
+    amend(file, from, to)
+    expect run_count() == CommandResult { exit_code: 1, stderr: "condo-votes: {file}: {message}\n" }
+  })
+}
+
+test "a missing file or operand is reported" with scenarios {
+  with_sample(() => {
+    expect run_command("lost.csv bylaws.json m")
+      == CommandResult { exit_code: 1, stderr: "condo-votes: lost.csv: no such file or folder\n" }
+    expect run_command("roll.csv").exit_code == 2
+  })
+}
+
+test "a stranger's ballot is listed, and counts for nothing" with scenarios {
+  with_sample(() => {
+    write_file("m/ballots.csv", "motion,unit,voter,choice\n3,E1,Sam Ortiz,yes\n")
+    printed = run_count().stdout
+    expect printed.contains("Sam Ortiz  yes     not an owner of the unit, and has no proxy for it")
+    expect printed.contains("0 of 0    missed, with no votes")
+  })
+}
+
+test "a title can't forge a line of the report" with scenarios {
+  with_sample(() => {
+    amend("m/agenda.json", "Levy for", `Levy\nfor`)
+    expect run_count().stdout == sample_report.replace("Levy for", "Levy\u{fffd}for")
+  })
+}

@@ -1,0 +1,106 @@
+// Words the findings for the board.
+import printf
+import unicode
+import ./audit { Finding, Objection, Records }
+import ./bylaws { Measure }
+import ./count { Check, Requirement }
+import ./tally { Tally }
+import ./threshold { weight_text }
+
+pub fn write(records: Records, findings: [Finding]) -> Text {
+  units = records.roll.size.with_noun("unit", "units")
+  shares = weight_text(records.roll.values().sum(unit => unit.share))
+  heading = "Meeting of {records.meeting.date}: {units}, with shares that total {shares}\n"
+  summary = columns(["Motion", "Title", "Exact count"], findings.map(summary_row))
+  ([heading, summary] + findings.map(section)).join("\n")
+}
+
+fn summary_row(finding: Finding) -> List<Text> {
+  [finding.motion.id, finding.motion.title, finding.exact.outcome.words]
+}
+
+fn section(finding: Finding) -> Text {
+  motion = finding.motion
+  var parts: List<Text> = [
+    columns(
+      ["", "Yes", "No", "Abstain", "Absent"],
+      Measure.all.map(measure => tally_row(finding, measure)),
+    ),
+    columns(["", "Needs", "Has", "Exact margin"], finding.exact.checks.map(check_row)),
+  ]
+  if not finding.set_aside.is_empty() { parts.push(set_aside(finding)) }
+
+  heading = "Motion {motion.id}, {motion.title} ({motion.kind}): {finding.exact.outcome.words}"
+  "{printf.replace_control_chars(heading)}\n{parts.map(part => indented(part)).join("\n")}"
+}
+
+fn tally_row(finding: Finding, measure: Measure) -> List<Text> {
+  Tally { yes, no, abstain, total } = Tally.of(finding.votes, measure, none)
+  ["By {measure.name}"] + [yes, no, abstain, total - yes - no - abstain].map(weight_text)
+}
+
+fn check_row(check: Check) -> List<Text> {
+  [
+    label(check.requirement),
+    "{check.requirement.threshold} of {base_text(check.requirement)}",
+    "{weight_text(check.part())} of {weight_text(check.whole())}",
+    margin_text(check),
+  ]
+}
+
+fn label(requirement: Requirement) -> Text {
+  if requirement.building is some(name) { return "Building {name}" }
+  match requirement.purpose {
+    :quorum(true) => "Quorum"
+    :quorum(false) => "Quorum, less abstentions"
+    :approval(_) => "Approval"
+  }
+}
+
+fn base_text(requirement: Requirement) -> Text {
+  measure = requirement.measure.name
+  match requirement.purpose {
+    :quorum(_) | :approval(:roll) => "all {measure}"
+    :approval(:present) => "{measure} present"
+    :approval(:cast) => "{measure} voting"
+  }
+}
+
+fn margin_text(check: Check) -> Text {
+  margin = check.margin()
+  if margin.excess != 0 {
+    return "{verdict(check.is_met())} by {margin.distance_text()}"
+  }
+
+  if check.is_met() { return "met exactly" }
+  if check.whole() == 0 { "missed, with no votes" } else { "missed, exactly on the line" }
+}
+
+fn verdict(is_met: Bool) -> Str {
+  if is_met { "met" } else { "missed" }
+}
+
+fn set_aside(finding: Finding) -> Text {
+  var rows = List<List<Text>>()
+  for (ballot, objection) in finding.set_aside {
+    rows.push(["Unit {ballot.unit}", ballot.voter, ballot.choice.name, objection_text(objection)])
+  }
+
+  columns(["Set aside", "Voter", "Ballot", "Why"], rows)
+}
+
+fn objection_text(objection: Objection) -> Text {
+  match objection {
+    :owners_disagree(:abstain) => "the owners disagree, and the unit abstains"
+    :owners_disagree(choice) => "the owners disagree, and the unit votes {choice.name}"
+    :owner_voted => "an owner's own ballot overrides the proxy"
+    :bad_proxy(defect) => defect.reason
+    :no_proxy => "not an owner of the unit, and has no proxy for it"
+  }
+}
+
+fn columns(take header: List<Text>, rows: [List<Text>]) -> Text {
+  unicode.format_table([header] + rows, [])
+}
+
+fn indented(text: Str) -> Text { text.lines().map(line => "  {line}\n").join("") }
