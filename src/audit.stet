@@ -1,6 +1,7 @@
 // Gathers all that the report says about each motion of a meeting.
 import ./bylaws { Bylaws }
 import ./count { Count }
+import ./legacy { Legacy, OldCount, OldRule }
 import ./meeting { Meeting, Motion }
 import ./proxies { Defect, StandIns, Terms }
 import ./roll { Roll }
@@ -15,6 +16,7 @@ pub data Finding {
   motion: Motion,
   votes: List<UnitVote>,
   exact: Count,
+  older: OldCount,
   set_aside: List<(Ballot, Objection)>,
 }
 
@@ -29,6 +31,10 @@ fn examine_motion(motion: Motion, records: Records, stand_ins: StandIns) -> Find
     votes.resolve_all(records.roll, motion.ballots, stand_ins.holders, records.bylaws.joint_owners)
   exact = count.count_motion(records.bylaws, motion, resolved)
 
+  on_file = records.proxies.map(proxy => (proxy.unit, proxy.holder))
+  rules = exact.checks.map(check => OldRule.of(check.requirement))
+  older = Legacy.count_motion(records.roll, on_file, motion.ballots, rules)
+
   by_unit = Map.of(resolved, entry => (entry.unit, entry.vote))
   set_aside = motion.ballots.filter_map(ballot => {
     (
@@ -37,7 +43,7 @@ fn examine_motion(motion: Motion, records: Records, stand_ins: StandIns) -> Find
     )
   })
 
-  Finding { motion, votes: resolved, exact, set_aside }
+  Finding { motion, votes: resolved, exact, older, set_aside }
 }
 
 fn objection_to(ballot: Ballot, owners: [Text], vote: Vote, stand_ins: StandIns) -> Objection? {

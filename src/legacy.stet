@@ -1,9 +1,46 @@
 // The way in to the older Python module, legacy/condo_count.py. legacy.py answers this port.
+import ./count { Outcome, Requirement }
 import ./input { BadLine }
+import ./roll { Roll }
+import ./threshold { Threshold }
+import ./votes { Ballot, Choice }
 
 // A unit as Python read it. Its share is still text, so no digit has been lost.
 pub data RollRow { line: Int, id: Text, building: Text, share: Text, owners: List<Text> }
 
+// All that the older module can be told about a requirement. It has no setting for abstentions.
+pub data OldRule {
+  is_quorum: Bool,
+  by_units: Bool,
+  of_roll: Bool,
+  threshold: Threshold,
+  building: Text?,
+}
+
+pub fn OldRule.of(requirement: Requirement) -> OldRule {
+  OldRule {
+    is_quorum: requirement.purpose is :quorum(_),
+    by_units: requirement.measure is :units,
+    of_roll: requirement.purpose is :approval(:roll),
+    threshold: requirement.threshold,
+    building: requirement.building,
+  }
+}
+
+pub type Percent = Decimal(1)
+pub data Reading { reached: Percent, is_met: Bool }
+
+pub data OldCount {
+  outcome: Outcome,
+  readings: List<Reading>,       // One for each rule.
+  in_person: Map<Text, Choice>,  // The ballots that it counted, by unit.
+  by_proxy: Map<Text, Choice>,
+}
+
 pub port Legacy {
   read_roll(text: Str) readonly -> List<RollRow> fails BadLine
+
+  // `on_file` has the unit and the holder of each proxy.
+  count_motion(roll: Roll, on_file: [(Text, Text)], ballots: [Ballot], rules: [OldRule]) readonly
+    -> OldCount
 }

@@ -10,7 +10,7 @@ import ./proxies { read_proxies }
 import ./report
 import ./roll { read_roll }
 
-// Counts a meeting's votes exactly, and shows the margin by which each threshold was met or missed.
+// Counts a meeting's votes exactly, and compares the outcomes with the older count's.
 data Options {
   roll: cli.File,     // the owner roll, in CSV
   bylaws: cli.File,   // the voting rules, in JSON

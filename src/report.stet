@@ -4,6 +4,7 @@ import unicode
 import ./audit { Finding, Objection, Records }
 import ./bylaws { Measure }
 import ./count { Check, Requirement }
+import ./legacy { Reading }
 import ./tally { Tally }
 import ./threshold { weight_text }
 
@@ -11,22 +12,28 @@ pub fn write(records: Records, findings: [Finding]) -> Text {
   units = records.roll.size.with_noun("unit", "units")
   shares = weight_text(records.roll.values().sum(unit => unit.share))
   heading = "Meeting of {records.meeting.date}: {units}, with shares that total {shares}\n"
-  summary = columns(["Motion", "Title", "Exact count"], findings.map(summary_row))
+  summary = columns(["Motion", "Title", "Exact count", "Older count"], findings.map(summary_row))
   ([heading, summary] + findings.map(section)).join("\n")
 }
 
 fn summary_row(finding: Finding) -> List<Text> {
-  [finding.motion.id, finding.motion.title, finding.exact.outcome.words]
+  [
+    finding.motion.id,
+    finding.motion.title,
+    finding.exact.outcome.words,
+    finding.older.outcome.words,
+  ]
 }
 
 fn section(finding: Finding) -> Text {
-  motion = finding.motion
+  (motion, checks) = (finding.motion, finding.exact.checks)
+  check_rows = List.filled_by(checks.size, at => check_row(checks[at], finding.older.readings[at]))
   var parts: List<Text> = [
     columns(
       ["", "Yes", "No", "Abstain", "Absent"],
       Measure.all.map(measure => tally_row(finding, measure)),
     ),
-    columns(["", "Needs", "Has", "Exact margin"], finding.exact.checks.map(check_row)),
+    columns(["", "Needs", "Has", "Exact margin", "Older count"], check_rows),
   ]
   if not finding.set_aside.is_empty() { parts.push(set_aside(finding)) }
 
@@ -39,12 +46,13 @@ fn tally_row(finding: Finding, measure: Measure) -> List<Text> {
   ["By {measure.name}"] + [yes, no, abstain, total - yes - no - abstain].map(weight_text)
 }
 
-fn check_row(check: Check) -> List<Text> {
+fn check_row(check: Check, older: Reading) -> List<Text> {
   [
     label(check.requirement),
     "{check.requirement.threshold} of {base_text(check.requirement)}",
     "{weight_text(check.part())} of {weight_text(check.whole())}",
     margin_text(check),
+    "{verdict(older.is_met)} at {older.reached}%",
   ]
 }
 
