@@ -1,12 +1,12 @@
 Meeting of 2026-11-18: 9 units, with shares that total 100
 
-Motion  Title                       Exact count  Older count
-1       Ban short-term rentals      fails        passes
-2       Levy for the roof           fails        passes
-3       Change the manager          fails        passes
+Motion  Title                       Exact count  Older count  Turns on
+1       Ban short-term rentals      fails        passes       rounding
+2       Levy for the roof           fails        passes       abstentions
+3       Change the manager          fails        passes       a wrongly counted proxy
 4       Enclose the West balconies  passes       passes
 5       Remove the treasurer        fails        fails
-6       Repaint the lobbies         no quorum    passes
+6       Repaint the lobbies         no quorum    passes       a wrongly counted proxy
 
 Motion 1, Ban short-term rentals (amendment): fails
              Yes    No    Abstain  Absent

@@ -1,5 +1,6 @@
 // Gathers all that the report says about each motion of a meeting.
 import ./bylaws { Bylaws }
+import ./causes { Cause, find_causes }
 import ./count { Count }
 import ./legacy { Legacy, OldCount, OldRule }
 import ./meeting { Meeting, Motion }
@@ -17,6 +18,7 @@ pub data Finding {
   votes: List<UnitVote>,
   exact: Count,
   older: OldCount,
+  turns_on: List<List<Cause>>,
   set_aside: List<(Ballot, Objection)>,
 }
 
@@ -34,6 +36,7 @@ fn examine_motion(motion: Motion, records: Records, stand_ins: StandIns) -> Find
   on_file = records.proxies.map(proxy => (proxy.unit, proxy.holder))
   rules = exact.checks.map(check => OldRule.of(check.requirement))
   older = Legacy.count_motion(records.roll, on_file, motion.ballots, rules)
+  turns_on = find_causes(resolved, exact, older)
 
   by_unit = Map.of(resolved, entry => (entry.unit, entry.vote))
   set_aside = motion.ballots.filter_map(ballot => {
@@ -43,7 +46,7 @@ fn examine_motion(motion: Motion, records: Records, stand_ins: StandIns) -> Find
     )
   })
 
-  Finding { motion, votes: resolved, exact, older, set_aside }
+  Finding { motion, votes: resolved, exact, older, turns_on, set_aside }
 }
 
 fn objection_to(ballot: Ballot, owners: [Text], vote: Vote, stand_ins: StandIns) -> Objection? {

@@ -29,6 +29,10 @@ def count_motion(roll, on_file, ballots, rules):
     )
 
 
+def reaches_when_rounded(part, whole, threshold):
+    return condo_count.reaches(condo_count.percent(part, whole), *_old_threshold(threshold))
+
+
 def _old_rule(rule):
     percent, strict = _old_threshold(rule.threshold)
     return condo_count.Rule(

@@ -2,7 +2,7 @@
 import ./count { Outcome, Requirement }
 import ./input { BadLine }
 import ./roll { Roll }
-import ./threshold { Threshold }
+import ./threshold { Threshold, Weight }
 import ./votes { Ballot, Choice }
 
 // A unit as Python read it. Its share is still text, so no digit has been lost.
@@ -43,4 +43,6 @@ pub port Legacy {
   // `on_file` has the unit and the holder of each proxy.
   count_motion(roll: Roll, on_file: [(Text, Text)], ballots: [Ballot], rules: [OldRule]) readonly
     -> OldCount
+
+  reaches_when_rounded(part: Weight, whole: Weight, threshold: Threshold) readonly -> Bool
 }

@@ -12,7 +12,10 @@ pub fn write(records: Records, findings: [Finding]) -> Text {
   units = records.roll.size.with_noun("unit", "units")
   shares = weight_text(records.roll.values().sum(unit => unit.share))
   heading = "Meeting of {records.meeting.date}: {units}, with shares that total {shares}\n"
-  summary = columns(["Motion", "Title", "Exact count", "Older count"], findings.map(summary_row))
+  summary = columns(
+    ["Motion", "Title", "Exact count", "Older count", "Turns on"],
+    findings.map(summary_row),
+  )
   ([heading, summary] + findings.map(section)).join("\n")
 }
 
@@ -22,7 +25,15 @@ fn summary_row(finding: Finding) -> List<Text> {
     finding.motion.title,
     finding.exact.outcome.words,
     finding.older.outcome.words,
+    causes_text(finding),
   ]
+}
+
+pub fn causes_text(finding: Finding) -> Text {
+  text =
+    finding.turns_on.map(mix => mix.map(cause => cause.words).join(" together with ")).join(", or ")
+  is_offset = finding.exact.outcome == finding.older.outcome and not finding.turns_on.is_empty()
+  if is_offset { "{text} (offset by another mistake)" } else { text }
 }
 
 fn section(finding: Finding) -> Text {

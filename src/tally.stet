@@ -54,3 +54,8 @@ pub fn Tally.of(votes: [UnitVote], measure: Measure, building: Text?) -> Tally {
 
   tally
 }
+
+// Adds a second pile of votes from the same units, so the total stays as it is.
+pub fn Tally.plus_votes(self, other: Tally) -> Tally {
+  Tally { ..self, yes: @yes + other.yes, no: @no + other.no, abstain: @abstain + other.abstain }
+}

@@ -1,0 +1,83 @@
+// Finds what a motion turns on, by recounting it with each mix of the older count's mistakes.
+import ./count { Check, Count, Outcome, Purpose, Requirement }
+import ./legacy { Legacy, OldCount }
+import ./tally { Tally }
+import ./votes { UnitVote, Vote }
+
+pub table Cause | words: Str {
+  rounding      | "rounding"
+  abstentions   | "abstentions"
+  proxy         | "a wrongly counted proxy"
+  joint_owners  | "joint owners who disagree"
+}
+
+// Returns each smallest mix of mistakes that's enough to give the older count's outcome. If the two
+// counts agree, it returns those that would change the outcome, and that other mistakes cancel.
+pub fn find_causes(votes: [UnitVote], exact: Count, older: OldCount) -> List<List<Cause>> {
+  agree = exact.outcome == older.outcome
+  var found = List<List<Cause>>()
+  for mix in all_mixes() {
+    if found.any(smaller => smaller.all(cause => mix.has(cause))) { continue }
+
+    outcome = recount(mix, votes, exact, older)
+    if outcome != exact.outcome and (agree or outcome == older.outcome) { found.push(mix) }
+  }
+
+  if found.is_empty() and not agree { panic("the older count makes no other kind of mistake") }
+  found
+}
+
+// Every mix comes after those that it contains.
+fn all_mixes() -> List<List<Cause>> {
+  var mixes: List<List<Cause>> = [[]]
+  for cause in Cause.all { mixes.append(mixes.map(mix => mix + [cause])) }
+  mixes
+}
+
+// The outcome of a count that makes just these mistakes.
+pub fn recount(mistakes: [Cause], votes: [UnitVote], exact: Count, older: OldCount) -> Outcome {
+  // The older count keeps two piles of ballots, and a unit may be in both.
+  in_person = votes.map(entry => UnitVote { ..entry, vote: vote_in_person(entry, mistakes, older) })
+  by_proxy = votes.map(entry => UnitVote { ..entry, vote: vote_by_proxy(entry, mistakes, older) })
+
+  checks = exact.checks.map(check => {
+    Requirement { purpose, measure, building, .. } = check.requirement
+    Check {
+      requirement: Requirement { ..check.requirement, purpose: purpose_with(mistakes, purpose) },
+      tally: Tally.of(in_person, measure, building)
+        .plus_votes(Tally.of(by_proxy, measure, building)),
+    }
+  })
+
+  count.outcome_after(checks.filter(check => not is_met_with(mistakes, check)))
+}
+
+fn vote_in_person(entry: UnitVote, mistakes: [Cause], older: OldCount) -> Vote {
+  if mistakes.has(:joint_owners) {
+    return :by_owners(older.in_person.get(entry.unit) else return :absent)
+  }
+
+  if entry.vote is :by_owners(_) { entry.vote } else { :absent }
+}
+
+fn vote_by_proxy(entry: UnitVote, mistakes: [Cause], older: OldCount) -> Vote {
+  if mistakes.has(:proxy) {
+    return :by_proxy(older.by_proxy.get(entry.unit) else return :absent)
+  }
+
+  if entry.vote is :by_proxy(_) { entry.vote } else { :absent }
+}
+
+fn purpose_with(mistakes: [Cause], purpose: Purpose) -> Purpose {
+  if not mistakes.has(:abstentions) { return purpose }
+  match purpose {
+    :quorum(_) => :quorum(counts_abstentions: true)
+    :approval(:cast | :present) => :approval(:cast)
+    :approval(:roll) => purpose
+  }
+}
+
+fn is_met_with(mistakes: [Cause], check: Check) -> Bool {
+  if not mistakes.has(:rounding) { return check.is_met() }
+  Legacy.reaches_when_rounded(check.part(), check.whole(), check.requirement.threshold)
+}

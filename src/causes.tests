@@ -1,0 +1,104 @@
+import time { Date }
+import ./audit { Records }
+import ./bylaws { ApprovalRule, Base, Bylaws, ProxyRules, QuorumRule }
+import ./meeting { Meeting, Motion }
+import ./proxies { Proxy }
+import ./report
+import ./roll { Roll, Share, Unit }
+import ./threshold { Threshold }
+import ./votes { Ballot, Choice }
+
+const majority = Threshold { comparison: :more_than, numerator: 1, denominator: 2 }
+
+// Gives the exact outcome, the older one and the causes, for a motion that needs most shares. Units
+// are numbered from 1. Ann and Al own them all, and Pat has a good proxy for each.
+fn compare(
+  shares: [Share],
+  cast: Str,
+  of: Base = :cast,
+  abstentions_count_for_quorum: Bool = true,
+) -> Text {
+  date = Date.of(2027, 3, 31) else panic("that's a date")
+  var units = Roll()
+  for at, share in shares {
+    units["{at + 1}"] = Unit { building: "East", share, owners: ["Ann", "Al"] }
+  }
+
+  ballots = cast.split(',').map(ballot => {
+    [unit, voter, choice] = ballot.words().list() else panic("a ballot has three words")
+    Ballot { unit, voter, choice: Choice.from_name(choice) else panic("that's a choice") }
+  })
+
+  motion = Motion {
+    id: "",
+    title: "",
+    kind: "",
+    approvals: [ApprovalRule { count: :shares, needs: majority, of }],
+    buildings: ["East"],
+    ballots,
+  }
+
+  findings = audit.examine(Records {
+    roll: units,
+    bylaws: Bylaws {
+      quorum: [QuorumRule { count: :shares, needs: majority }],
+      abstentions_count_for_quorum,
+      joint_owners: :unanimous,
+      proxies: ProxyRules { signed_by: :any_owner, held_by: :anyone },
+      kinds: Map(),
+    },
+    meeting: Meeting { date, motions: Map.of_pairs([(motion.id, motion)]) },
+    proxies: units.map((unit, _) => Proxy {
+      unit,
+      holder: "Pat",
+      signers: ["Ann"],
+      signed: date,
+      revoked: none,
+    }),
+  })
+
+  finding = findings[0]
+  "{finding.exact.outcome.words}/{finding.older.outcome.words}: {report.causes_text(finding)}"
+}
+
+test "rounding can defeat a motion, or a quorum" {
+  expect compare([50.04, 49.96], "1 Ann yes, 2 Ann no") == "passes/fails: rounding"
+  expect compare([50.04, 49.96], "1 Ann yes") == "passes/no quorum: rounding"
+}
+
+test "abstentions can make a false quorum" {
+  expect compare([40, 60], "1 Ann yes, 2 Ann abstain", abstentions_count_for_quorum: false)
+    == "no quorum/passes: abstentions"
+}
+
+test "a unit that's counted twice can make a false quorum" {
+  expect compare([30, 70], "1 Ann yes, 1 Pat yes") == "no quorum/passes: a wrongly counted proxy"
+}
+
+test "one joint owner can outvote the other" {
+  expect compare([60, 40], "1 Al yes, 1 Ann no, 2 Ann no")
+    == "fails/passes: joint owners who disagree"
+}
+
+test "a mistake that changes nothing isn't blamed" {
+  expect compare([70, 30], "1 Ann yes, 2 Ann no, 2 Pat no") == "passes/passes: "
+}
+
+test "it can take two mistakes together" {
+  expect compare([50.02, 39.98, 10], "1 Ann yes, 2 Ann no, 3 Ann abstain, 3 Pat no")
+    == "passes/fails: rounding together with a wrongly counted proxy"
+}
+
+test "either of two mistakes can be enough" {
+  expect compare([40, 30, 30], "1 Ann yes, 1 Pat yes, 2 Ann no, 3 Ann abstain", :present)
+    == "fails/passes: abstentions, or a wrongly counted proxy"
+}
+
+test "two mistakes can cancel out" {
+  expect compare([50.04, 49.96], "1 Ann yes, 1 Pat yes, 2 Ann no")
+    == "passes/passes: rounding (offset by another mistake)"
+}
+
+test "the largest roll can be counted twice over" {
+  expect compare([4_000_000_000], "1 Ann yes, 1 Pat no") == "passes/fails: a wrongly counted proxy"
+}
