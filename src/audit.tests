@@ -1,0 +1,122 @@
+// Generated meetings. There are few people, units and days, so that they often collide.
+import time { Date }
+import ./bylaws { ApprovalRule, Base, Holders, JointRule, Measure, ProxyRules, QuorumRule, Signers }
+import ./causes { recount }
+import ./proxies { Proxy }
+import ./roll { Share, Unit }
+import ./threshold { Comparison, Threshold }
+
+type Person = ann | bo | cy
+type Few = Int where 0 <= it <= 3
+
+// Some of these differ by less than the older count can see.
+const shares: [Share; 4] = [10, 10.001, 20, 0.001]
+
+data DrawnProxy { holder: Person, signer: Person, day: Few }
+
+data DrawnUnit {
+  is_east: Bool,
+  share: Few,
+  owners: [Person; 2],
+  proxy: DrawnProxy?,
+  ballots: Map<Person, Choice>,
+}
+
+data DrawnRule {
+  count: Measure,
+  comparison: Comparison,
+  sixths: Few,
+  of: Base,
+  in_each_building: Bool,
+}
+
+data DrawnBylaws {
+  quorum: DrawnRule,
+  approvals: [DrawnRule; 2],
+  abstentions_count_for_quorum: Bool,
+  joint_owners: JointRule,
+  signed_by: Signers,
+  held_by: Holders,
+}
+
+fn DrawnRule.needs(self) -> Threshold {
+  Threshold { comparison: @comparison, numerator: @sixths + 1, denominator: 6 }
+}
+
+fn march(day: Few) -> Date { Date.of(2027, 3, day + 1) else panic("that's a date") }
+
+fn records_of(units: [DrawnUnit], drawn: DrawnBylaws) -> Records {
+  var on_roll = Roll(), on_file = List<Proxy>(), ballots = List<Ballot>()
+  for at, entry in units {
+    unit = "{at}"
+    building = if entry.is_east { "East" } else { "West" }
+    on_roll[unit] = Unit {
+      building,
+      share: shares[entry.share],
+      owners: entry.owners.map(owner => "{owner}"),
+    }
+
+    for voter, choice in entry.ballots { ballots.push(Ballot { unit, voter: "{voter}", choice }) }
+    if entry.proxy is some(DrawnProxy { holder, signer, day }) {
+      on_file.push(Proxy {
+        unit,
+        holder: "{holder}",
+        signers: ["{signer}"],
+        signed: march(day),
+        revoked: none,
+      })
+    }
+  }
+
+  approvals = drawn.approvals.map(rule => ApprovalRule {
+    count: rule.count,
+    needs: rule.needs(),
+    of: rule.of,
+    in_each_building: rule.in_each_building,
+  })
+
+  motion = Motion {
+    id: "",
+    title: "",
+    kind: "",
+    approvals,
+    buildings: roll.buildings(on_roll),
+    ballots,
+  }
+
+  Records {
+    roll: on_roll,
+    bylaws: Bylaws {
+      quorum: [QuorumRule { count: drawn.quorum.count, needs: drawn.quorum.needs() }],
+      abstentions_count_for_quorum: drawn.abstentions_count_for_quorum,
+      joint_owners: drawn.joint_owners,
+      proxies: ProxyRules { signed_by: drawn.signed_by, held_by: drawn.held_by, valid_days: 1 },
+      kinds: Map(),
+    },
+    meeting: Meeting { date: march(2), motions: Map.of_pairs([(motion.id, motion)]) },
+    proxies: on_file,
+  }
+}
+
+test "the four mistakes are all that separates the two counts" (
+  units: [DrawnUnit; 4],
+  drawn: DrawnBylaws,
+) {
+  finding = examine(records_of(units, drawn))[0]
+  expect recount([], finding.votes, finding.exact, finding.older) == finding.exact.outcome
+  expect recount(Cause.all, finding.votes, finding.exact, finding.older) == finding.older.outcome
+
+  // It holds for each threshold too, where one that's missed can't hide another.
+  for at, check in finding.exact.checks {
+    alone = Count { ..finding.exact, checks: [check] }
+    outcome = recount(Cause.all, finding.votes, alone, finding.older)
+    expect (outcome is :passed) == finding.older.readings[at].is_met
+  }
+}
+
+test "the order of the ballots doesn't matter" (units: [DrawnUnit; 4], drawn: DrawnBylaws) {
+  var records = records_of(units, drawn)
+  before = examine(records)[0].exact
+  records.meeting.motions[""].ballots.reverse()
+  expect examine(records)[0].exact == before
+}
