@@ -14,3 +14,15 @@ SPEC.md is a brief, so these were decided without the owner.
 4. Nothing is rounded. Exactly two thirds meets "at least two thirds" and fails "more than two thirds", and the margin shown is the exact one.
 5. No motion passes without a quorum, or without every approval that the bylaws ask for.
 6. The older count never decides a motion, and wherever its outcome differs, the report says why.
+
+## Other rules
+- A threshold is never met by no votes at all, so a motion fails if everyone abstains, or if nobody votes in a building whose approval it needs.
+- A percentage in the bylaws is taken literally: 66.7% is not 2/3. A threshold of 0, above 100% or of "more than 100%" is refused, as are bylaws with no quorum rule.
+- Shares are above 0, have at most 9 decimal places and total at most four billion. Any other roll is refused, and never rounded.
+- Names match whatever their case and spacing. The ids of units, buildings and motions match exactly.
+- A ballot from someone with no right to cast it, which includes an owner whose name is misspelled, is set aside and listed.
+- An unknown unit, motion, kind, building or JSON field stops the count, and so does a second ballot from one person for the same unit and motion.
+- A unit's latest properly signed proxy replaces its earlier ones, and revoking it doesn't revive them. Of two signed on one day, the one further down the file is the later.
+- A proxy is good from the day it's signed through `valid_days` days later. One that's revoked on the day of the meeting doesn't count.
+- A holder who is over the limit keeps the earliest proxies. One still takes up a place when its owner votes in person.
+- The older count is given the same checked records as the exact one, so the spelling of a name never makes them differ.

@@ -1,3 +1,63 @@
 # Condominium vote thresholds
 
-Counts a condominium meeting's votes exactly, and compares the outcomes with those of the board's older count in Python.
+Counts a condominium meeting's votes exactly under the bylaws that you supply, and compares the outcomes with those of the board's older count in Python. The older module, legacy/condo_count.py, still reads the owner roll.
+
+Building needs Python 3.11 or later and a C compiler. Keep the folder main.foreign beside the program.
+
+    stet build
+    tmp/main sample/roll.csv sample/bylaws.json sample/meeting
+
+The [report](sample/report.txt) begins with what each motion turns on:
+
+    Motion  Title                       Exact count  Older count  Turns on
+    1       Ban short-term rentals      fails        passes       rounding
+    2       Levy for the roof           fails        passes       abstentions
+    3       Change the manager          fails        passes       a wrongly counted proxy
+    4       Enclose the West balconies  passes       passes
+    5       Remove the treasurer        fails        fails
+    6       Repaint the lobbies         no quorum    passes       a wrongly counted proxy
+
+Then, for each motion, it gives the tally, each threshold's margin in shares or units, and any ballots that were set aside:
+
+              Needs                        Has           Exact margin    Older count
+    Quorum    more than 1/2 of all shares  90.55 of 100  met by 40.55    met at 90.6%
+    Approval  at least 2/3 of all shares   66.65 of 100  missed by 1/60  met at 66.7%
+    Approval  more than 1/2 of all units   6 of 9        met by 1.5      met at 66.7%
+
+A motion *turns on* a mistake if making just that mistake gives the older count's outcome. Besides the three above, the older count mishandles joint owners who disagree. "A together with B" means that it takes both, and "A, or B" that either is enough. "Offset by another mistake" means that the counts agree only because mistakes cancel out.
+
+The exit code is 0 for a report, 1 if a file is wrong or the report can't be written, and 2 for a wrong command line.
+
+## The files
+sample/ has one of each.
+
+**The roll** is CSV, with the columns `unit`, `building`, `share` and `owners`. Semicolons separate joint owners. Shares needn't total 100, so floor areas will do, and three equal thirds can be written as 1, 1 and 1.
+
+**The bylaws** are JSON.
+
+| Field | Value |
+|-|-|
+| `quorum` | Rules that must all be met. Each has `count` (`shares` or `units`) and `needs` (such as `at least 2/3` or `more than 50%`). |
+| `abstentions_count_for_quorum` | `true` or `false` |
+| `joint_owners` | `unanimous`, `majority` or `first_named` (on the roll), among the owners who cast a ballot |
+| `proxies` | `signed_by` (`any_owner` or `all_owners`), `held_by` (`anyone` or `owners`), and optionally `valid_days` and `max_per_holder` |
+| `kinds` | For each kind of motion, rules that must all be met. Each has `count`, `needs` and `of`, which is `cast` (yes and no), `present` (abstentions too) or `roll` (absent units too). With `"in_each_building": true`, each affected building has to meet it separately. |
+
+**The meeting** is a folder with three files.
+- agenda.json has the `date` and the `motions`. Each has an `id`, a `title`, a `kind`, and optionally the `buildings` that it affects, which are otherwise all of them.
+- ballots.csv has `motion`, `unit`, `voter` and `choice` (`yes`, `no` or `abstain`).
+- proxies.csv has `unit`, `holder`, `signed_by` (names, with semicolons), and the dates `signed` and `revoked` (blank if it wasn't). With no proxies, keep just the header.
+
+## What's proved
+- A motion's count has one entry for each unit on the roll, with that unit's own share, and only that unit's ballots decide it. The votes in a tally never exceed the ownership.
+- Once an owner has cast a ballot, the unit's vote is the same as if there were no proxy.
+- A unit's yes or no was cast by one of its owners or by its stand-in.
+- A stand-in has a proxy for that unit, signed by the owners whom the bylaws require, and not postdated, revoked or expired.
+- Exactly two thirds meets "at least 2/3" and fails "more than 2/3". Margins are worked out with no rounding, and more support never turns a threshold that was met into a miss.
+- Given the units' votes, a motion passes exactly when it has a quorum and every approval that its rules ask for, in each affected building where they say so.
+
+## What's only tested
+- Reading the files, passing each step's answer to the next, and printing the report, including each margin's digits. test/model.py compares the printed outcomes and margins with an independent model, on random meetings of up to 20,000 units.
+- Which choice prevails among joint owners.
+- That a good proxy is accepted, that a later one replaces it, and the limits on who may hold proxies and how many.
+- The Python code, and what a motion turns on. That a differing outcome has some explanation is checked on every run, and the program stops if there's none. So a change to the older count's rules needs a matching change in src/causes.stet.
