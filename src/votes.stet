@@ -7,6 +7,10 @@ pub data Ballot { unit: Text, voter: Text, choice: Choice }
 pub type Vote = absent | by_owners(Choice) | by_proxy(Choice)
 
 pub fn Vote.choice(self) -> Choice? {
+  // The claims about tallies read votes through this method, so it needs claims of its own.
+  claim (result is none) == (self is :absent)
+  claim if result is some(choice) { self == :by_owners(choice) or self == :by_proxy(choice) }
+
   match self {
     :by_owners(choice) | :by_proxy(choice) => choice
     :absent => none
@@ -54,6 +58,19 @@ pub fn resolve_all(
 pub fn resolve(owners: [Text], ballots: [Ballot], holder: Str?, rule: JointRule) -> Vote {
   claim (result is :by_owners(_)) == any ballot in ballots { owners.has(ballot.voter) }
 
+  // An owner's ballot is the unit's vote, unless another of its owners cast a different one.
+  claim every choice: Choice {
+    own = ballots.filter(ballot => owners.has(ballot.voter))
+    if not own.is_empty() and every ballot in own { ballot.choice == choice } {
+      result == :by_owners(choice)
+    }
+  }
+
+  // The bylaws' rule settles a disagreement.
+  claim if result is :by_owners(choice) {
+    is_joint_choice(choice, owners, ballots.filter(ballot => owners.has(ballot.voter)), rule)
+  }
+
   // No vote for or against is made up, or taken from somebody who had no right to cast it.
   claim if result is :by_owners(choice) and choice is not :abstain {
     any ballot in ballots { owners.has(ballot.voter) and ballot.choice == choice }
@@ -85,10 +102,16 @@ pub proof fn an_owner_overrides_a_proxy(
 
   claim resolve(owners, ballots, holder, rule)
     == resolve(owners, ballots.filter(ballot => owners.has(ballot.voter)), none, rule)
+
+  // Without this step, the proof takes a long search.
+  spec own = ballots.filter(ballot => owners.has(ballot.voter))
+  prove own.filter(ballot => owners.has(ballot.voter)) == own
 }
 
 // If the rule doesn't settle the owners' disagreement, the unit abstains.
 fn joint_choice(owners: [Text], ballots: [Ballot], rule: JointRule) -> Choice {
+  claim is_joint_choice(result, owners, ballots, rule)
+
   deciding = match rule {
     :unanimous => ballots.first_where(ballot => support(ballots, ballot.choice) == ballots.size)
     :majority => ballots.first_where(ballot => 2 * support(ballots, ballot.choice) > ballots.size)
@@ -101,4 +124,28 @@ fn joint_choice(owners: [Text], ballots: [Ballot], rule: JointRule) -> Choice {
 
 fn support(ballots: [Ballot], choice: Choice) -> Int {
   ballots.count(ballot => ballot.choice == choice)
+}
+
+// The rest says what the rules for joint owners mean, for the claims. It uses none of the code
+// above. `own` has the ballots of one unit's owners.
+
+spec fn is_joint_choice(choice: Choice, owners: [Text], own: [Ballot], rule: JointRule) -> Bool {
+  prevails(choice, owners, own, rule)
+    or (choice is :abstain
+      and every ballot in own { not prevails(ballot.choice, owners, own, rule) })
+}
+
+spec fn prevails(choice: Choice, owners: [Text], own: [Ballot], rule: JointRule) -> Bool {
+  match rule {
+    :unanimous => every ballot in own { ballot.choice == choice }
+    :majority =>
+      own.count(ballot => ballot.choice == choice) > own.count(ballot => ballot.choice != choice)
+    :first_named => any ballot in own {
+      ballot.choice == choice and every other in own { not is_named_before(other, ballot, owners) }
+    }
+  }
+}
+
+spec fn is_named_before(a: Ballot, b: Ballot, owners: [Text]) -> Bool {
+  owners.find(a.voter) is some(first) and owners.find(b.voter) is some(second) and first < second
 }
