@@ -47,6 +47,18 @@ pub fn count_motion(bylaws: Bylaws, motion: Motion, votes: [UnitVote]) -> Count 
   Count { outcome: outcome_after(checks.filter(check => not check.is_met())), checks }
 }
 
+// A motion that needs the buildings' approval can't pass for want of a building to ask, or over the
+// heads of a building where no unit voted for it.
+pub proof fn no_building_is_passed_over(bylaws: Bylaws, motion: Motion, votes: [UnitVote]) {
+  require any rule in motion.approvals { rule.in_each_building }
+
+  claim if count_motion(bylaws, motion, votes).outcome is :passed {
+    not motion.buildings.is_empty() and every building in motion.buildings {
+      any entry in votes { entry.building == building and entry.vote.choice() == :yes }
+    }
+  }
+}
+
 pub fn outcome_after(missed: [Check]) -> Outcome {
   if missed.any(check => check.requirement.purpose is :quorum(_)) { return :no_quorum }
   if missed.is_empty() { :passed } else { :failed }

@@ -70,3 +70,9 @@ test "each affected building has to approve" {
   expect decide("ynyy", [majority(:units, :roll, true)]) == :failed
   expect decide("ynyy", [majority(:units, :roll, true)], ["West"]) == :passed
 }
+
+test "a building where nobody votes hasn't approved" {
+  expect decide("--yy", [majority(each(Measure.all), each(Base.all), true)]) == :failed
+}
+
+test "a motion can't be counted with no building to ask" { expect meeting.Buildings.of([]) is none }

@@ -7,12 +7,15 @@ import ./input { BadLine, People }
 import ./roll { Roll, buildings }
 import ./votes { Ballot, Choice }
 
+// With none, a rule for each building would be met without anyone's approval.
+pub type Buildings = List<Text> where not it.is_empty()
+
 pub data Motion {
   id: Text,
   title: Text,
   kind: Text,
   approvals: ApprovalRules,
-  buildings: List<Text>,  // Those that a rule for each building applies to.
+  buildings: Buildings,  // Those that a rule for each building applies to.
   ballots: List<Ballot> = [],
 }
 
@@ -25,6 +28,11 @@ Agenda is Json
 pub data BadMotion { id: Text, reason: Text }
 
 pub fn read_agenda(text: Str, roll: Roll, bylaws: Bylaws) -> Meeting {
+  // A motion needs the approvals that the bylaws give for its kind.
+  claim if succeeds {
+    every _, motion in result.motions { bylaws.kinds.get(motion.kind) == motion.approvals }
+  }
+
   agenda = json.decode_strict<Agenda>(text)
   known = buildings(roll)
   var motions = Map<Text, Motion>()
@@ -46,7 +54,12 @@ pub fn read_agenda(text: Str, roll: Roll, bylaws: Bylaws) -> Meeting {
   Meeting { date: agenda.date, motions }
 }
 
-fn affected_buildings(item: AgendaItem, approvals: ApprovalRules, known: [Text]) -> List<Text> {
+fn affected_buildings(item: AgendaItem, approvals: ApprovalRules, known: Buildings) -> Buildings {
+  // No building that the agenda names is left out, and if it names none, they're all affected.
+  claim if succeeds {
+    every name: Text { result.has(name) == (item.buildings else known).has(name) }
+  }
+
   id = item.id
   named = item.buildings else return known
   if not approvals.any(rule => rule.in_each_building) {

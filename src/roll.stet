@@ -15,6 +15,8 @@ pub data Unit { building: Text, share: Share, owners: List<Text> }
 pub type Roll = Map<Text, Unit>
 
 pub fn read_roll(text: Str, edit people: People) -> Roll {
+  claim if succeeds { not result.is_empty() }
+
   var roll = Roll(), total: Weight = 0
   for row in Legacy.read_roll(text) {
     line = row.line
@@ -58,4 +60,10 @@ fn read_unit(row: RollRow, edit people: People) -> Unit {
 fn read_share(text: Str) -> Share? { Share.of(try Weight.read(text)) }
 
 // Each building once, in the roll's order.
-pub fn buildings(roll: Roll) -> List<Text> { Set.of(roll.map((_, unit) => unit.building)).keys() }
+pub fn buildings(roll: Roll) -> List<Text> {
+  claim every name: Text {
+    result.has(name) == any _, unit in roll { unit.building == name }
+  }
+
+  Set.of(roll.map((_, unit) => unit.building)).keys()
+}
