@@ -43,8 +43,28 @@ pub fn count_motion(bylaws: Bylaws, motion: Motion, votes: [UnitVote]) -> Count 
   claim (result.outcome is :no_quorum) == not has_quorum(bylaws, votes)
   claim (result.outcome is :passed) == (has_quorum(bylaws, votes) and is_approved(motion, votes))
 
+  // There's a check for each threshold that the motion has to meet, and for no other.
+  claim result.checks.map(check => check.requirement) == requirements(bylaws, motion)
+
+  // Each check has these votes' figures, and the outcome agrees with the checks that are shown.
+  claim every check in result.checks { is_tally_of(check, votes) }
+  claim (result.outcome is :passed) == every check in result.checks { check.is_met() }
+
   checks = quorum_checks(bylaws, votes) + approval_checks(motion, votes)
   Count { outcome: outcome_after(checks.filter(check => not check.is_met())), checks }
+}
+
+// All that the report shows of a check is exact: what it has, whether that's enough, and the
+// margin.
+pub proof fn a_check_is_exact(check: Check, votes: [UnitVote]) {
+  require is_tally_of(check, votes)
+
+  spec needs = check.requirement.threshold
+  spec (part, whole) = (part_of(check.requirement, votes), whole_of(check.requirement, votes))
+  claim check.part().units == part and check.whole().units == whole
+  claim check.is_met() == reaches(needs, part, whole)
+  claim check.margin().excess == part * needs.denominator - whole * needs.numerator
+  claim check.margin().denominator == needs.denominator
 }
 
 // A motion that needs the buildings' approval can't pass for want of a building to ask, or over the
@@ -67,6 +87,8 @@ pub fn outcome_after(missed: [Check]) -> Outcome {
 fn quorum_checks(bylaws: Bylaws, votes: [UnitVote]) -> List<Check> {
   claim every check in result { check.requirement.purpose is :quorum(_) }
   claim has_quorum(bylaws, votes) == every check in result { check.is_met() }
+  claim result.map(check => check.requirement) == quorum_requirements(bylaws)
+  claim every check in result { is_tally_of(check, votes) }
 
   purpose = Purpose.quorum(bylaws.abstentions_count_for_quorum)
   bylaws.quorum.map(
@@ -80,6 +102,8 @@ fn quorum_checks(bylaws: Bylaws, votes: [UnitVote]) -> List<Check> {
 fn approval_checks(motion: Motion, votes: [UnitVote]) -> List<Check> {
   claim every check in result { check.requirement.purpose is :approval(_) }
   claim is_approved(motion, votes) == every check in result { check.is_met() }
+  claim result.map(check => check.requirement) == approval_requirements(motion)
+  claim every check in result { is_tally_of(check, votes) }
 
   motion.approvals.flat_map(rule => rule_checks(rule, motion.buildings, votes))
 }
@@ -87,6 +111,8 @@ fn approval_checks(motion: Motion, votes: [UnitVote]) -> List<Check> {
 fn rule_checks(rule: ApprovalRule, buildings: [Text], votes: [UnitVote]) -> List<Check> {
   claim every check in result { check.requirement.purpose is :approval(_) }
   claim is_satisfied(rule, buildings, votes) == every check in result { check.is_met() }
+  claim result.map(check => check.requirement) == rule_requirements(rule, buildings)
+  claim every check in result { is_tally_of(check, votes) }
 
   if not rule.in_each_building { return [approval_check(rule, none, votes)] }
   buildings.map(building => approval_check(rule, building, votes))
@@ -146,4 +172,64 @@ spec fn approves(rule: ApprovalRule, votes: [UnitVote], building: Text?) -> Bool
 spec fn reaches(needs: Threshold, part: Int, whole: Int) -> Bool {
   (have, need) = (part * needs.denominator, whole * needs.numerator)
   part > 0 and (have > need or (have == need and needs.comparison is :at_least))
+}
+
+// The thresholds that a motion has to meet, in the order of the bylaws.
+spec fn requirements(bylaws: Bylaws, motion: Motion) -> [Requirement] {
+  quorum_requirements(bylaws) + approval_requirements(motion)
+}
+
+spec fn quorum_requirements(bylaws: Bylaws) -> [Requirement] {
+  purpose = Purpose.quorum(bylaws.abstentions_count_for_quorum)
+  bylaws.quorum.map(rule => Requirement {
+    purpose,
+    measure: rule.count,
+    threshold: rule.needs,
+    building: none,
+  })
+}
+
+spec fn approval_requirements(motion: Motion) -> [Requirement] {
+  motion.approvals.flat_map(rule => rule_requirements(rule, motion.buildings))
+}
+
+spec fn rule_requirements(rule: ApprovalRule, buildings: [Text]) -> [Requirement] {
+  overall = Requirement {
+    purpose: :approval(rule.of),
+    measure: rule.count,
+    threshold: rule.needs,
+    building: none,
+  }
+
+  if not rule.in_each_building { return [overall] }
+  buildings.map(building => Requirement { ..overall, building })
+}
+
+spec fn is_tally_of(check: Check, votes: [UnitVote]) -> Bool {
+  Requirement { measure, building, .. } = check.requirement
+  check.tally.yes.units == power_for(:yes, votes, measure, building)
+    and check.tally.no.units == power_for(:no, votes, measure, building)
+    and check.tally.abstain.units == power_for(:abstain, votes, measure, building)
+    and check.tally.total.units == total_power(votes, measure, building)
+}
+
+// The voting power that counts toward a threshold.
+spec fn part_of(requirement: Requirement, votes: [UnitVote]) -> Int {
+  Requirement { purpose, measure, building, .. } = requirement
+  power_for(:yes, votes, measure, building)
+    + (if purpose is :quorum(_) { power_for(:no, votes, measure, building) } else { 0 })
+    + (if purpose is :quorum(true) { power_for(:abstain, votes, measure, building) } else { 0 })
+}
+
+// The voting power that it's measured against.
+spec fn whole_of(requirement: Requirement, votes: [UnitVote]) -> Int {
+  Requirement { purpose, measure, building, .. } = requirement
+  if purpose is :quorum(_) | :approval(:roll) { return total_power(votes, measure, building) }
+  power_for(:yes, votes, measure, building)
+    + power_for(:no, votes, measure, building)
+    + (if purpose is :approval(:present) {
+      power_for(:abstain, votes, measure, building)
+    } else {
+      0
+    })
 }
