@@ -23,12 +23,65 @@ pub data Finding {
 }
 
 pub fn examine(records: Records) -> List<Finding> {
+  spec at_meeting = Terms {
+    roll: records.roll,
+    rules: records.bylaws.proxies,
+    meeting: records.meeting.date,
+  }
+
+  // Each motion on the agenda has one finding, in the agenda's order.
+  claim result.size == records.meeting.motions.size
+  claim every at, finding in result { finding.motion == records.meeting.motions.value_at(at) }
+
+  // The records alone decide the votes and the count, whatever the older count answers.
+  claim every finding in result {
+    finding.votes == votes.resolve_all(
+      records.roll,
+      finding.motion.ballots,
+      proxies.find_stand_ins(records.proxies, at_meeting).holders,
+      records.bylaws.joint_owners,
+    )
+  }
+
+  claim every finding in result {
+    finding.exact == count.count_motion(records.bylaws, finding.motion, finding.votes)
+  }
+
+  // No motion passes without a quorum and every approval, and none that has them is defeated.
+  claim every finding in result {
+    (finding.exact.outcome is :passed)
+      == (count.has_quorum(records.bylaws, finding.votes)
+        and count.is_approved(finding.motion, finding.votes))
+  }
+
+  // Every yes and no is on a ballot for that motion and unit, from somebody entitled to cast it.
+  claim every finding in result {
+    every entry in finding.votes {
+      if entry.vote.choice() is some(choice) and choice is not :abstain {
+        any ballot in finding.motion.ballots {
+          ballot.unit == entry.unit
+            and ballot.choice == choice
+            and is_entitled(ballot, records.proxies, at_meeting)
+        }
+      }
+    }
+  }
+
   terms = Terms { roll: records.roll, rules: records.bylaws.proxies, meeting: records.meeting.date }
   stand_ins = proxies.find_stand_ins(records.proxies, terms)
   records.meeting.motions.map((_, motion) => examine_motion(motion, records, stand_ins))
 }
 
 fn examine_motion(motion: Motion, records: Records, stand_ins: StandIns) -> Finding {
+  claim result.motion == motion
+  claim result.votes == votes.resolve_all(
+    records.roll, motion.ballots, stand_ins.holders, records.bylaws.joint_owners,
+  )
+  claim result.exact == count.count_motion(records.bylaws, motion, result.votes)
+  claim every entry in result.votes {
+    votes.was_cast(entry, records.roll, motion.ballots, stand_ins.holders)
+  }
+
   resolved =
     votes.resolve_all(records.roll, motion.ballots, stand_ins.holders, records.bylaws.joint_owners)
   exact = count.count_motion(records.bylaws, motion, resolved)
@@ -61,4 +114,13 @@ fn objection_to(ballot: Ballot, owners: [Text], vote: Vote, stand_ins: StandIns)
 
   defect = stand_ins.refused.get((ballot.unit, ballot.voter)) else return :no_proxy
   :bad_proxy(defect)
+}
+
+spec fn is_entitled(ballot: Ballot, on_file: [proxies.Proxy], terms: Terms) -> Bool {
+  unit = terms.roll.get(ballot.unit) else return false
+  unit.owners.has(ballot.voter) or any proxy in on_file {
+    proxy.unit == ballot.unit
+      and proxy.holder == ballot.voter
+      and proxies.is_authorized(proxy, terms)
+  }
 }

@@ -139,7 +139,7 @@ fn check_of(take requirement: Requirement, votes: [UnitVote]) -> Check {
 
 // The rest says what the bylaws mean, for the claims. It uses none of the code above.
 
-spec fn has_quorum(bylaws: Bylaws, votes: [UnitVote]) -> Bool {
+pub spec fn has_quorum(bylaws: Bylaws, votes: [UnitVote]) -> Bool {
   every rule in bylaws.quorum {
     cast = power_for(:yes, votes, rule.count, none) + power_for(:no, votes, rule.count, none)
     abstaining = power_for(:abstain, votes, rule.count, none)
@@ -148,7 +148,7 @@ spec fn has_quorum(bylaws: Bylaws, votes: [UnitVote]) -> Bool {
   }
 }
 
-spec fn is_approved(motion: Motion, votes: [UnitVote]) -> Bool {
+pub spec fn is_approved(motion: Motion, votes: [UnitVote]) -> Bool {
   every rule in motion.approvals { is_satisfied(rule, motion.buildings, votes) }
 }
 

@@ -47,6 +47,19 @@ fn load_records(options: Options) -> Records {
 }
 
 fn run(options: Options) {
+  // What's printed is the report on the findings for the records that were read.
+  claim before audit.examine(examined) {
+    last load_records(options) returned loaded and identical(loaded, examined)
+  }
+
+  claim before report.write(_, written) {
+    last audit.examine returned found and identical(found, written)
+  }
+
+  claim before io.write_stdout(printed) {
+    last report.write returned text and printed == text.bytes
+  }
+
   records = load_records(options)
   io.write_stdout(report.write(records, audit.examine(records))) catch e {
     fail Failure { message: "the report is incomplete: {e}" }

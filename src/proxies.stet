@@ -223,7 +223,7 @@ spec fn is_replaced(at: Int, by_date: [Proxy], terms: Terms) -> Bool {
   }
 }
 
-spec fn is_authorized(proxy: Proxy, terms: Terms) -> Bool {
+pub spec fn is_authorized(proxy: Proxy, terms: Terms) -> Bool {
   took_effect(proxy, terms)
     and (if proxy.revoked is some(day) { terms.meeting < day } else { true })
     and (if terms.rules.valid_days is some(days) {

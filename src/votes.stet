@@ -42,6 +42,8 @@ pub fn resolve_all(
     )
   }
 
+  claim every entry in result { was_cast(entry, roll, ballots, holders) }
+
   by_unit = ballots.group_by(ballot => ballot.unit)
   roll.map((id, unit) => {
     vote = if by_unit.get(id) is some(own) {
@@ -124,6 +126,22 @@ fn joint_choice(owners: [Text], ballots: [Ballot], rule: JointRule) -> Choice {
 
 fn support(ballots: [Ballot], choice: Choice) -> Int {
   ballots.count(ballot => ballot.choice == choice)
+}
+
+// A unit's yes or no is on a ballot for that unit, from one of its owners or its stand-in.
+pub spec fn was_cast(
+  entry: UnitVote,
+  roll: Roll,
+  ballots: [Ballot],
+  holders: Map<Text, Text>,
+) -> Bool {
+  unit = roll.get(entry.unit) else return false
+  choice = entry.vote.choice() else return true
+  choice is :abstain or any ballot in ballots {
+    ballot.unit == entry.unit
+      and ballot.choice == choice
+      and (unit.owners.has(ballot.voter) or holders.get(entry.unit) == ballot.voter)
+  }
 }
 
 // The rest says what the rules for joint owners mean, for the claims. It uses none of the code
