@@ -1,5 +1,5 @@
 #!/usr/bin/env python3
-"""Checks the built program's printed outcomes and margins against a plain model in fractions.
+"""Checks the built program's whole report against a plain model in fractions.
 
 It runs many small random meetings, and then one with more units than any real association has.
 """
@@ -12,13 +12,24 @@ import random
 import re
 import subprocess
 import unicodedata
-from collections import Counter, defaultdict
+from collections import Counter, defaultdict, namedtuple
 from datetime import date, timedelta
 from fractions import Fraction
+from itertools import combinations
 from pathlib import Path
 
 TODAY = date(2027, 3, 31)
 SHARES = ["10", "10", "20", "10.001", "33.33", "0.000000001"]
+CHOICES = ["yes", "no", "abstain"]
+
+# The older count's mistakes, in the report's words.
+ROUNDING, ABSTENTIONS = "rounding", "abstentions"
+PROXY, JOINT = "a wrongly counted proxy", "joint owners who disagree"
+MISTAKES = frozenset([ROUNDING, ABSTENTIONS, PROXY, JOINT])
+MIXES = [frozenset(mix) for size in range(5) for mix in combinations(MISTAKES, size)]
+
+# A threshold, for one building or with None for them all.
+Check = namedtuple("Check", "rule building is_quorum")
 
 
 def draw_bylaws(pick):
@@ -113,51 +124,137 @@ def read_fraction(text):
     return Fraction(text[:-1]) / 100 if text.endswith("%") else Fraction(text)
 
 
-def decide(roll, votes, bylaws, motion):
-    """Returns the outcome, and for each threshold whether it's met and by how much."""
-
-    def check(rule, units, counted, out_of):
-        def weight(choices):
-            shares = [share for unit, _, share, _ in units if votes[unit] in choices]
-            return len(shares) if rule["count"] == "units" else sum(map(Fraction, shares))
-
-        part, whole = weight(counted), weight(out_of)
-        comparison, fraction = rule["needs"].rsplit(" ", 1)
-        reached, needed = Fraction(part, whole or 1), read_fraction(fraction)
-        is_met = reached >= needed if comparison == "at least" else reached > needed
-        return is_met, part - whole * needed
-
-    bases = {"cast": {"yes", "no"}, "present": {"yes", "no", "abstain"}}
-    bases["roll"] = bases["present"] | {None}
-    attending = bases["present" if bylaws["abstentions_count_for_quorum"] else "cast"]
-    quorum = [check(rule, roll, attending, bases["roll"]) for rule in bylaws["quorum"]]
-
-    buildings = defaultdict(list)
-    for row in roll:
-        if "buildings" not in motion or row[1] in motion["buildings"]:
-            buildings[row[1]].append(row)
-    approvals = [
-        check(rule, units, {"yes"}, bases[rule["of"]])
+def checks_of(roll, bylaws, motion):
+    buildings = list(dict.fromkeys(building for _, building, _, _ in roll))
+    affected = [each for each in buildings if each in motion.get("buildings", buildings)]
+    return [Check(rule, None, True) for rule in bylaws["quorum"]] + [
+        Check(rule, building, False)
         for rule in bylaws["kinds"][motion["kind"]]
-        for units in (buildings.values() if rule.get("in_each_building") else [roll])
+        for building in (affected if rule.get("in_each_building") else [None])
     ]
-    if not all(is_met for is_met, _ in quorum):
-        return "no quorum", quorum + approvals
-    return "passes" if all(is_met for is_met, _ in approvals) else "fails", quorum + approvals
+
+
+def counted(owners, holder, on_file, choices, joint_rule, mistakes):
+    """The choices that are counted for one unit. `choices` is by voter, in the order of the file."""
+    own = [choice for voter, choice in choices.items() if voter in owners]
+    vote = unit_vote(owners, holder, choices, joint_rule)
+    in_person = own[:1] if JOINT in mistakes or not own else [vote]
+    if PROXY in mistakes:
+        others = [voter for voter in choices if voter not in owners and voter in on_file]
+        return in_person + [choices[voter] for voter in others[:1]]
+    return in_person or ([vote] if vote else [])
+
+
+def tally(roll, votes):
+    """Maps (building or None, measure, choice or "all") to the voting power."""
+    alike = Counter(
+        (building, share, choice)
+        for unit, building, share, _ in roll
+        for choice in votes[unit] + ["all"]
+    )
+    power = Counter()
+    for (building, share, choice), units in alike.items():
+        for place in (building, None):
+            power[place, "units", choice] += units
+            power[place, "shares", choice] += units * Fraction(share)
+    return power
+
+
+def tenths(fraction):
+    """A percentage to one decimal place, with halves rounded up."""
+    return Fraction(math.floor(fraction * 1000 + Fraction(1, 2)), 10)
+
+
+Reading = namedtuple("Reading", "is_met part whole reached needed")
+
+
+def measure(check, power, bylaws, mistakes):
+    yes, no, abstain, total = (
+        power[check.building, check.rule["count"], choice] for choice in CHOICES + ["all"]
+    )
+    if check.is_quorum:
+        with_abstentions = bylaws["abstentions_count_for_quorum"] or ABSTENTIONS in mistakes
+        part, whole = yes + no + (abstain if with_abstentions else 0), total
+    else:
+        present = yes + no + (0 if ABSTENTIONS in mistakes else abstain)
+        part, whole = yes, {"cast": yes + no, "present": present, "roll": total}[check.rule["of"]]
+
+    comparison, fraction = check.rule["needs"].rsplit(" ", 1)
+    reached, needed = Fraction(part, whole or 1), read_fraction(fraction)
+    if ROUNDING in mistakes:
+        reached, needed = tenths(reached), tenths(needed)
+    is_met = reached >= needed if comparison == "at least" else reached > needed
+    return Reading(is_met, part, whole, reached, needed)
+
+
+def outcome(checks, readings):
+    missed = [check for check, reading in zip(checks, readings) if not reading.is_met]
+    if any(check.is_quorum for check in missed):
+        return "no quorum"
+    return "fails" if missed else "passes"
+
+
+def turns_on(outcomes):
+    """The smallest mixes that give the older outcome, or if the counts agree, any other one."""
+    exact, older = outcomes[frozenset()], outcomes[MISTAKES]
+    enough = [mix for mix in MIXES if outcomes[mix] != exact and older in (exact, outcomes[mix])]
+    smallest = [sorted(mix) for mix in enough if not any(other < mix for other in enough)]
+    return sorted(smallest), bool(smallest) and exact == older
+
+
+def check_row(check, exact, older, bylaws):
+    rule = check.rule
+    if check.is_quorum:
+        label = "Quorum" if bylaws["abstentions_count_for_quorum"] else "Quorum, less abstentions"
+    else:
+        label = f"Building {check.building}" if check.building else "Approval"
+    base = {"cast": "{} voting", "present": "{} present", "roll": "all {}"}[rule.get("of", "roll")]
+    needs = f"{rule['needs'].rsplit(' ', 1)[0]} {exact.needed} of {base.format(rule['count'])}"
+    margin = exact.part - exact.whole * exact.needed
+    has = [exact.part, exact.whole]
+    return label, needs, has, (exact.is_met, margin), (older.is_met, older.reached)
 
 
 def model(roll, proxies, ballots, bylaws, motions):
     holders = stand_ins(roll, proxies, bylaws["proxies"])
-    choices = defaultdict(dict)
+    on_file, choices = defaultdict(set), defaultdict(dict)
+    for unit, holder, *_ in proxies:
+        on_file[unit].add(holder)
     for motion, unit, voter, choice in ballots:
         choices[motion, unit][voter] = choice
-    joint_rule = bylaws["joint_owners"]
-    for motion in motions:
+
+    def power_with(motion, mistakes):
+        rule = bylaws["joint_owners"]
         votes = [
-            unit_vote(owners, holders.get(unit), choices[motion["id"], unit], joint_rule)
+            counted(owners, holders.get(unit), on_file[unit], choices[motion, unit], rule, mistakes)
             for unit, _, _, owners in roll
         ]
-        yield decide(roll, votes, bylaws, motion)
+        return tally(roll, votes)
+
+    for motion in motions:
+        checks = checks_of(roll, bylaws, motion)
+        powers = {mix: power_with(motion["id"], mix) for mix in MIXES if mix <= {PROXY, JOINT}}
+        readings = {
+            mix: [measure(check, powers[mix & {PROXY, JOINT}], bylaws, mix) for check in checks]
+            for mix in MIXES
+        }
+        outcomes = {mix: outcome(checks, readings[mix]) for mix in MIXES}
+        exact = frozenset()
+        yield {
+            "id": motion["id"],
+            "outcome": outcomes[exact],
+            "summary": [outcomes[exact], outcomes[MISTAKES]],
+            "turns on": turns_on(outcomes),
+            "tally": [tally_row(powers[exact], count) for count in ("shares", "units")],
+            "checks": [
+                check_row(*row, bylaws) for row in zip(checks, readings[exact], readings[MISTAKES])
+            ],
+        }
+
+
+def tally_row(power, count):
+    cast = [power[None, count, choice] for choice in CHOICES]
+    return [f"By {count}", *cast, power[None, count, "all"] - sum(cast)]
 
 
 def write_csv(name, header, rows):
@@ -194,10 +291,36 @@ def program(roll, proxies, ballots, bylaws, motions):
     write_csv("ballots.csv", "motion unit voter choice", ballots)
 
     command = [os.environ["PROGRAM"], "roll.csv", "bylaws.json", "."]
-    for section in subprocess.check_output(command, encoding="utf-8").split("\nMotion ")[2:]:
-        rows = re.findall(r"^  (?:Quorum|Approval|Building).*", section, re.MULTILINE)
-        margins = [re.split("  +", row)[4] for row in rows]
-        yield section.splitlines()[0].split(": ")[1], [read_margin(text) for text in margins]
+    _, summary, body = subprocess.check_output(command, encoding="utf-8").split("\n\n", 2)
+    sections = f"\n{body}".split("\nMotion ")[1:]
+    for row, section in zip(read_table(summary), sections, strict=True):
+        heading, _, tables = section.partition("\n")
+        totals, checks, *_ = map(read_table, tables.split("\n\n"))
+        yield {
+            "id": row[0],
+            "outcome": heading.split(": ")[1],
+            "summary": row[2:4],
+            "turns on": read_causes("".join(row[4:])),
+            "tally": [[label, *map(Fraction, figures)] for label, *figures in totals],
+            "checks": [read_check(*cells) for cells in checks],
+        }
+
+
+def read_table(text):
+    """The cells of each row below the header."""
+    return [re.split("  +", line.strip()) for line in text.splitlines()[1:]]
+
+
+def read_causes(text):
+    causes = text.removesuffix(" (offset by another mistake)")
+    mixes = [sorted(mix.split(" together with ")) for mix in causes.split(", or ") if mix]
+    return sorted(mixes), causes != text
+
+
+def read_check(label, needs, has, margin, older):
+    verdict, percent = re.fullmatch(r"(met|missed) at (\d+\.\d)%", older).groups()
+    figures = [Fraction(figure) for figure in has.split(" of ")]
+    return label, needs, figures, read_margin(margin), (verdict == "met", Fraction(percent))
 
 
 def read_margin(text):
@@ -206,18 +329,31 @@ def read_margin(text):
     return is_met, distance if is_met else -distance
 
 
+def features(finding):
+    """What a finding shows. Each has to come up often, or the comparison could miss it."""
+    mixes, is_offset = finding["turns on"]
+    yield finding["outcome"]
+    yield from {mistake for mix in mixes for mistake in mix}
+    yield from ["offset"] * is_offset
+    yield from ["either"] * (len(mixes) > 1)
+    yield from ["together"] * any(len(mix) > 1 for mix in mixes)
+
+
 def main():
-    outcomes = Counter()
+    seen = Counter()
     for seed, size in enumerate([1, 3, 4, 6, 9] * 20 + [20_000]):
         rng = random.Random(seed)
         bylaws = draw_bylaws(rng.choice)
         records = draw_records(rng, size, bylaws["kinds"])
         motions = draw_motions(rng, records[0], bylaws)
-        expected = list(model(*records, bylaws, motions))
-        printed = list(program(*retyped(rng, *records), bylaws, motions))
-        assert printed == expected, f"seed {seed}: expected {expected}, but it printed {printed}"
-        outcomes.update(outcome for outcome, _ in printed)
-    assert all(outcomes[each] >= 20 for each in ("passes", "fails", "no quorum")), outcomes
+        printed = program(*retyped(rng, *records), bylaws, motions)
+        for expected, found in zip(model(*records, bylaws, motions), printed, strict=True):
+            for part, value in expected.items():
+                where = f"seed {seed}, motion {expected['id']}, {part}"
+                assert found[part] == value, f"{where}: expected {value}, but found {found[part]}"
+            seen.update(features(found))
+    assert all(seen[each] >= 20 for each in ("passes", "fails", "no quorum")), seen
+    assert all(seen[each] >= 10 for each in [*MISTAKES, "offset", "either", "together"]), seen
 
 
 main()
