@@ -28,6 +28,21 @@ PROXY, JOINT = "a wrongly counted proxy", "joint owners who disagree"
 MISTAKES = frozenset([ROUNDING, ABSTENTIONS, PROXY, JOINT])
 MIXES = [frozenset(mix) for size in range(5) for mix in combinations(MISTAKES, size)]
 
+REASONS = {
+    "unsigned": "the proxy lacks an owner's signature",
+    "postdated": "the proxy was signed after the meeting",
+    "replaced": "a later proxy replaced this one",
+    "revoked": "the proxy was revoked",
+    "expired": "the proxy had expired",
+    "outsider": "only an owner may hold a proxy",
+    "over limit": "the holder has too many proxies",
+    "stranger": "not an owner of the unit, and has no proxy for it",
+    "overridden": "an owner's own ballot overrides the proxy",
+    "yes": "the owners disagree, and the unit votes yes",
+    "no": "the owners disagree, and the unit votes no",
+    "abstain": "the owners disagree, and the unit abstains",
+}
+
 # A threshold, for one building or with None for them all.
 Check = namedtuple("Check", "rule building is_quorum")
 
@@ -109,6 +124,27 @@ def stand_ins(roll, proxies, rules):
     return {unit: holder for holder in held for unit in held[holder][:limit]}
 
 
+def defects(roll, proxies, rules):
+    """What's wrong with each holder's last proxy for a unit, supposing that it wasn't accepted."""
+    enough = any if rules["signed_by"] == "any_owner" else all
+    all_owners = {owner for *_, owners in roll for owner in owners}
+    found, taken = {}, set()
+    for unit, holder, signers, signed, revoked in sorted(proxies, key=lambda row: row[3])[::-1]:
+        faults = {
+            "unsigned": not enough(owner in signers for owner in roll[unit][3]),
+            "postdated": signed > TODAY,
+            "replaced": unit in taken,
+            "revoked": revoked is not None and revoked <= TODAY,
+            "expired": (TODAY - signed).days > rules.get("valid_days", math.inf),
+            "outsider": rules["held_by"] == "owners" and holder not in all_owners,
+            "over limit": True,
+        }
+        found.setdefault((unit, holder), next(name for name in faults if faults[name]))
+        if not (faults["unsigned"] or faults["postdated"]):
+            taken.add(unit)
+    return found
+
+
 def unit_vote(owners, holder, choices, joint_rule):
     own = [choices[owner] for owner in owners if owner in choices]
     if not own:
@@ -135,7 +171,7 @@ def checks_of(roll, bylaws, motion):
 
 
 def counted(owners, holder, on_file, choices, joint_rule, mistakes):
-    """The choices that are counted for one unit. `choices` is by voter, in the order of the file."""
+    """The choices that are counted for one unit. `choices` is by voter, in file order."""
     own = [choice for voter, choice in choices.items() if voter in owners]
     vote = unit_vote(owners, holder, choices, joint_rule)
     in_person = own[:1] if JOINT in mistakes or not own else [vote]
@@ -217,6 +253,7 @@ def check_row(check, exact, older, bylaws):
 
 def model(roll, proxies, ballots, bylaws, motions):
     holders = stand_ins(roll, proxies, bylaws["proxies"])
+    refused = defects(roll, proxies, bylaws["proxies"])
     on_file, choices = defaultdict(set), defaultdict(dict)
     for unit, holder, *_ in proxies:
         on_file[unit].add(holder)
@@ -230,6 +267,15 @@ def model(roll, proxies, ballots, bylaws, motions):
             for unit, _, _, owners in roll
         ]
         return tally(roll, votes)
+
+    def objection(motion, unit, voter, choice):
+        owners, cast = roll[unit][3], choices[motion, unit]
+        if voter in owners:
+            vote = unit_vote(owners, None, cast, bylaws["joint_owners"])
+            return None if choice == vote else vote
+        if voter == holders.get(unit):
+            return "overridden" if any(owner in cast for owner in owners) else None
+        return refused.get((unit, voter), "stranger")
 
     for motion in motions:
         checks = checks_of(roll, bylaws, motion)
@@ -249,6 +295,11 @@ def model(roll, proxies, ballots, bylaws, motions):
             "checks": [
                 check_row(*row, bylaws) for row in zip(checks, readings[exact], readings[MISTAKES])
             ],
+            "set aside": [
+                [f"Unit {unit}", voter.lower(), choice, REASONS[why]]
+                for on, unit, voter, choice in ballots
+                if on == motion["id"] and (why := objection(on, unit, voter, choice))
+            ],
         }
 
 
@@ -266,7 +317,7 @@ def write_csv(name, header, rows):
 
 
 def retyped(rng, roll, proxies, ballots):
-    """The same records, with each name in any case and spacing. The model sees just one spelling."""
+    """The same records, with each name in any case and spacing. The model sees one spelling."""
 
     def name(text):
         text = rng.choice([text, text.upper(), text.lower(), unicodedata.normalize("NFD", text)])
@@ -295,7 +346,8 @@ def program(roll, proxies, ballots, bylaws, motions):
     sections = f"\n{body}".split("\nMotion ")[1:]
     for row, section in zip(read_table(summary), sections, strict=True):
         heading, _, tables = section.partition("\n")
-        totals, checks, *_ = map(read_table, tables.split("\n\n"))
+        totals, checks, *rest = map(read_table, tables.split("\n\n"))
+        [set_aside] = rest or [[]]
         yield {
             "id": row[0],
             "outcome": heading.split(": ")[1],
@@ -303,6 +355,10 @@ def program(roll, proxies, ballots, bylaws, motions):
             "turns on": read_causes("".join(row[4:])),
             "tally": [[label, *map(Fraction, figures)] for label, *figures in totals],
             "checks": [read_check(*cells) for cells in checks],
+            "set aside": [
+                [unit, unicodedata.normalize("NFC", voter.lower()), choice, why]
+                for unit, voter, choice, why in set_aside
+            ],
         }
 
 
@@ -334,6 +390,7 @@ def features(finding):
     mixes, is_offset = finding["turns on"]
     yield finding["outcome"]
     yield from {mistake for mix in mixes for mistake in mix}
+    yield from {why for *_, why in finding["set aside"]}
     yield from ["offset"] * is_offset
     yield from ["either"] * (len(mixes) > 1)
     yield from ["together"] * any(len(mix) > 1 for mix in mixes)
@@ -354,6 +411,7 @@ def main():
             seen.update(features(found))
     assert all(seen[each] >= 20 for each in ("passes", "fails", "no quorum")), seen
     assert all(seen[each] >= 10 for each in [*MISTAKES, "offset", "either", "together"]), seen
+    assert all(seen[each] >= 10 for each in REASONS.values()), seen
 
 
 main()
