@@ -105,9 +105,11 @@ pub proof fn an_owner_overrides_a_proxy(
   claim resolve(owners, ballots, holder, rule)
     == resolve(owners, ballots.filter(ballot => owners.has(ballot.voter)), none, rule)
 
-  // Without this step, the proof takes a long search.
+  // Both sides are the joint choice of the same ballots.
   spec own = ballots.filter(ballot => owners.has(ballot.voter))
-  prove own.filter(ballot => owners.has(ballot.voter)) == own
+  prove identical(own.filter(ballot => owners.has(ballot.voter)), own)
+  prove resolve(owners, ballots, holder, rule) == :by_owners(joint_choice(owners, own, rule))
+  prove resolve(owners, own, none, rule) == :by_owners(joint_choice(owners, own, rule))
 }
 
 // If the rule doesn't settle the owners' disagreement, the unit abstains.
