@@ -9,7 +9,7 @@ SPEC.md is a brief, so these were decided without the owner.
 
 ## Rules that must always hold
 1. Each unit counts at most once on a motion.
-2. An owner's own ballot overrides a proxy.
+2. An owner's own ballot overrides a proxy, and is the unit's vote unless a joint owner disagrees.
 3. Nobody votes for a unit except its owners and the stand-in whom they authorized.
 4. Nothing is rounded. Exactly two thirds meets "at least two thirds" and fails "more than two thirds", and the margin shown is the exact one.
 5. No motion passes without a quorum, or without every approval that the bylaws ask for.
@@ -24,5 +24,6 @@ SPEC.md is a brief, so these were decided without the owner.
 - An unknown unit, motion, kind, building or JSON field stops the count, and so does a second ballot from one person for the same unit and motion.
 - A unit's latest properly signed proxy replaces its earlier ones, and revoking it doesn't revive them. Of two signed on one day, the one further down the file is the later.
 - A proxy is good from the day it's signed through `valid_days` days later. One that's revoked on the day of the meeting doesn't count.
+- If several of one holder's proxies for a unit were refused, the reason shown is that of the one signed last.
 - A holder who is over the limit keeps the earliest proxies. One still takes up a place when its owner votes in person.
 - The older count is given the same checked records as the exact one, so the spelling of a name never makes them differ.

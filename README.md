@@ -49,15 +49,25 @@ sample/ has one of each.
 - proxies.csv has `unit`, `holder`, `signed_by` (names, with semicolons), and the dates `signed` and `revoked` (blank if it wasn't). With no proxies, keep just the header.
 
 ## What's proved
+The proofs start from the roll, bylaws, agenda, proxies and ballots as they were read, and end at the findings from which the report is worded. They say what's true of a count that finishes, and not that it will.
+- Each motion on the agenda is counted once, from its own ballots and this meeting's stand-ins. Nothing that the older count answers can change a unit's vote, an exact margin or the exact outcome.
 - A motion's count has one entry for each unit on the roll, with that unit's own share, and only that unit's ballots decide it. The votes in a tally never exceed the ownership.
-- Once an owner has cast a ballot, the unit's vote is the same as if there were no proxy.
-- A unit's yes or no was cast by one of its owners or by its stand-in.
-- A stand-in has a proxy for that unit, signed by the owners whom the bylaws require, and not postdated, revoked or expired.
-- Exactly two thirds meets "at least 2/3" and fails "more than 2/3". Margins are worked out with no rounding, and more support never turns a threshold that was met into a miss.
-- Given the units' votes, a motion passes exactly when it has a quorum and every approval that its rules ask for, in each affected building where they say so.
+- Once an owner has cast a ballot, the unit's vote is the same as if there were no proxy. It's that owner's own choice, unless another of its owners cast a different one. Then the bylaws' rule for joint owners decides, and the unit abstains if that settles nothing.
+- If no owner cast a ballot, the stand-in's counts. A unit's yes or no is always on a ballot from one of its owners or its stand-in.
+- Somebody is a unit's stand-in exactly when they hold a proxy for it that's signed by the owners whom the bylaws require, isn't postdated, replaced, revoked or expired, and is within the limits on who may hold proxies and how many.
+- A motion is checked against each threshold that applies to it, and no other. Each check's figures, verdict and margin are exact for the units' votes.
+- Exactly two thirds meets "at least 2/3" and fails "more than 2/3", and more support never turns a threshold that was met into a miss.
+- A motion passes exactly when it has a quorum and every approval that its rules ask for, in each affected building where they say so. If it needs the buildings' approval, it can't pass without a yes in each of them.
+
+## What's checked on every run
+The program stops with no report if either of these is false.
+- A motion affects at least one building. The proof about the buildings' approval relies on this.
+- An outcome that differs from the older count's has some explanation. So a change to the older count's rules needs a matching change in src/causes.stet, and in test/model.py.
 
 ## What's only tested
-- Reading the files, passing each step's answer to the next, and printing the report, including each margin's digits. test/model.py compares the printed outcomes and margins with an independent model, on random meetings of up to 20,000 units.
-- Which choice prevails among joint owners.
-- That a good proxy is accepted, that a later one replaces it, and the limits on who may hold proxies and how many.
-- The Python code, and what a motion turns on. That a differing outcome has some explanation is checked on every run, and the program stops if there's none. So a change to the older count's rules needs a matching change in src/causes.stet.
+- Reading the files, which includes matching names, reading a threshold, and giving each motion its ballots, rules and buildings. Some steps of that have claims, but the whole doesn't.
+- Wording the report, which includes each margin's digits and which column an outcome goes in.
+- The Python code, and what a motion turns on.
+- Which ballots are listed as set aside, and the reason given for each.
+
+test/model.py tests these together. It compares both counts' outcomes and figures, what each motion turns on and the ballots set aside with an independent model, on random meetings of up to 20,000 units.
