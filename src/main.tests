@@ -73,3 +73,10 @@ test "a title can't forge a line of the report" with scenarios {
     expect run_count().stdout == sample_report.replace("Levy for", "Levy\u{fffd}for")
   })
 }
+
+test "an owner whose name was pasted with an invisible mark overrides the proxy" with scenarios {
+  with_sample(() => {
+    amend("m/ballots.csv", "3,W2,Iris Novak", "3,W2,Iris Novak\u{200e}")
+    expect run_count() == CommandResult { stdout: sample_report }
+  })
+}
