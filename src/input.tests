@@ -1,0 +1,72 @@
+// These are different people, though some of their names are close.
+const names: List<Text> = [
+  "Mary-Ann O'Neil",
+  "Mary-Ann O'Neill",
+  "René Lee",
+  "Rene Lee",
+  "Renel Ee",
+  "İpek Yılmaz",
+  "Jon Weiß",
+  "Νίκος Παππάς",
+  "דנה לוי",
+  "李 明",
+]
+
+fn is_one_person(a: Str, b: Str) -> Bool {
+  var people = People()
+  first = people.identify(a, 1)
+  people.identify(b, 2) == first
+}
+
+// Every character that has a Unicode property.
+fn chars_that_are(property: Str) -> List<Char> {
+  ranges = unicode.property_ranges(property) else panic("that's a property")
+  var chars = List<Char>()
+  for range in ranges.chunks(2) {
+    for code in range[0]..=range[1] {
+      chars.push(Char.of(u32(code)) else panic("it's no surrogate"))
+    }
+  }
+
+  chars
+}
+
+test "people with different names stay apart" {
+  (a, b) = (each(names), each(names))
+  expect is_one_person(a, b) == (a == b)
+}
+
+test "a name is the same in any case" {
+  name = each(names)
+  for retyped in [unicode.upper(name), unicode.lower(name), unicode.nfd(name)] {
+    expect is_one_person(name, retyped)
+  }
+}
+
+expect is_one_person("İPEK", "ipek")
+
+test "nothing invisible changes a name, wherever it is" (which: u8, place: u8, mark: u16) {
+  name = unicode.nfd(names[Int(which) % names.size])
+  marks = chars_that_are("Default_Ignorable_Code_Point")
+  var chars = name.char_list()
+  chars.insert(Int(place) % (chars.size + 1), marks[Int(mark) % marks.size])
+  expect is_one_person(name, chars.map(c => "{c}").join(""))
+}
+
+test "what can't be seen is no name, and no word of one" {
+  for mark in chars_that_are(each("Default_Ignorable_Code_Point", "Cc", "White_Space")) {
+    expect is_one_person("Ann Lee", "{mark} Ann {mark} Lee{mark}")
+    expect is_one_person("Ann Lee", "{mark}") fails BadLine { line: 2, reason: "a name is blank" }
+  }
+}
+
+test "a name is the same with any style of space, hyphen or apostrophe" {
+  (plain, styles) = each(
+    (" ", chars_that_are("White_Space")),
+    ("-", chars_that_are("Pd")),
+    ("'", "\u{2018}\u{2019}\u{2bc}\u{b4}`".char_list()),
+  )
+  for style in styles {
+    expect is_one_person(names[0], names[0].replace(plain, "{style}"))
+  }
+}
