@@ -9,12 +9,36 @@ pub type People { spellings: Map<Text, Text> }
 
 pub fn People.new() -> People { People { spellings: Map() } }
 
-// Returns the name as it was first written, whatever its case and spacing are here.
+// Returns the name as it was first written, however it's typed here.
 pub fn People.identify(edit self, name: Str, line: Int) -> Text {
-  spelling = unicode.words(name).join(" ")
-  if spelling.is_empty() { fail BadLine { line, reason: "a name is blank" } }
+  key = spelling_key(name)
+  if key.is_empty() { fail BadLine { line, reason: "a name is blank" } }
 
-  @spellings.get_or_insert(unicode.name_key(spelling), spelling)
+  @spellings.get_or_insert(key, unicode.words(name).join(" "))
+}
+
+// Two texts have the same key if a reader would take them for the same spelling. Case, spacing,
+// invisible characters and the style of a hyphen or an apostrophe don't count, but accents do.
+pub fn spelling_key(text: Str) -> Text {
+  var plain = ""
+  for c in text.chars {
+    if plain_char(c) is some(kept) { plain.push_char(kept) }
+  }
+
+  // Turkish pairs ı with I and i with İ, which `name_key` doesn't know.
+  unicode.name_key(plain.words().list().join(" ")).replace("ı", "i").replace("i\u{307}", "i")
+}
+
+fn plain_char(c: Char) -> Char? {
+  if c.is_space() { return ' ' }
+  if unicode.is_default_ignorable(c) { return none }
+  if c is '‘' | '’' | 'ʼ' | '´' | '`' { return '\'' }
+
+  match unicode.category(c) {
+    :control => none
+    :dash_punctuation => '-'
+    else => c
+  }
 }
 
 // Passes each row of a CSV file to `handle`, with its line number.
