@@ -80,3 +80,15 @@ test "an owner whose name was pasted with an invisible mark overrides the proxy"
     expect run_count() == CommandResult { stdout: sample_report }
   })
 }
+
+test "a roll that spells a unit or a building in two ways is refused" with scenarios {
+  (row, message) = each(
+    ("W3,west,", "building west is spelled differently on an earlier line, as West"),
+    ("w2,West,12.30,Iris Novak\nW3,West,", "unit w2 is listed twice"),
+  )
+  with_sample(() => {
+    amend("roll.csv", "W3,West,", row)
+    expect run_count()
+      == CommandResult { exit_code: 1, stderr: "condo-votes: roll.csv: line 9: {message}\n" }
+  })
+}
