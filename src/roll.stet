@@ -1,5 +1,5 @@
 // The owner roll. Python still reads the file, and what it returns is checked here.
-import ./input { BadLine, People }
+import ./input { BadLine, People, spelling_key }
 import ./legacy { Legacy, RollRow }
 import ./threshold { Weight }
 
@@ -16,6 +16,7 @@ pub type Roll = Map<Text, Unit>
 
 pub fn read_roll(text: Str, edit people: People) -> Roll {
   claim if succeeds { not result.is_empty() }
+  claim if succeeds { has_one_spelling_of_each(result) }
 
   var roll = Roll(), total: Weight = 0
   for row in Legacy.read_roll(text) {
@@ -66,4 +67,15 @@ pub fn buildings(roll: Roll) -> List<Text> {
   }
 
   Set.of(roll.map((_, unit) => unit.building)).keys()
+}
+
+// No unit is counted again, and no building is split in two, under another spelling.
+spec fn has_one_spelling_of_each(roll: Roll) -> Bool {
+  every id, unit in roll {
+    every other_id, other in roll {
+      (id == other_id or spelling_key(id) != spelling_key(other_id))
+        and (unit.building == other.building
+          or spelling_key(unit.building) != spelling_key(other.building))
+    }
+  }
 }
