@@ -19,7 +19,8 @@ SPEC.md is a brief, so these were decided without the owner.
 - A threshold is never met by no votes at all, so a motion fails if everyone abstains, or if nobody votes in a building whose approval it needs.
 - A percentage in the bylaws is taken literally: 66.7% is not 2/3. A threshold of 0, above 100% or of "more than 100%" is refused, as are bylaws with no quorum rule.
 - Shares are above 0, have at most 9 decimal places and total at most four billion. Any other roll is refused, and never rounded.
-- Names match whatever their case, spacing, invisible characters and style of hyphen or apostrophe. Accents count, but the dot on an i doesn't. The ids of units, buildings and motions match exactly.
+- Names match whatever their case, spacing, invisible characters and style of hyphen or apostrophe. Accents count, but the dot on an i doesn't.
+- The ids of units, buildings and motions match exactly. A roll is refused if two of its units, or two of its buildings, would match as names do.
 - A ballot from someone with no right to cast it, which includes an owner whose name is misspelled, is set aside and listed.
 - An unknown unit, motion, kind, building or JSON field stops the count, and so does a second ballot from one person for the same unit and motion.
 - A unit's latest properly signed proxy replaces its earlier ones, and revoking it doesn't revive them. Of two signed on one day, the one further down the file is the later.

@@ -19,11 +19,29 @@ pub fn read_roll(text: Str, edit people: People) -> Roll {
   claim if succeeds { has_one_spelling_of_each(result) }
 
   var roll = Roll(), total: Weight = 0
+  var unit_keys = Set<Text>(), building_spellings = Map<Text, Text>()
   for row in Legacy.read_roll(text) {
+    invariant every id, unit in roll {
+      unit_keys.has(spelling_key(id))
+        and building_spellings.get(spelling_key(unit.building)) == unit.building
+    }
+
+    invariant has_one_spelling_of_each(roll)
+
     line = row.line
-    if row.id.is_empty() { fail BadLine { line, reason: "the unit is blank" } }
-    if roll.has(row.id) {
+    (unit_key, building_key) = (spelling_key(row.id), spelling_key(row.building))
+    if unit_key.is_empty() { fail BadLine { line, reason: "the unit is blank" } }
+    if building_key.is_empty() { fail BadLine { line, reason: "the building is blank" } }
+    if not unit_keys.add(unit_key) {
       fail BadLine { line, reason: "unit {row.id} is listed twice" }
+    }
+
+    earlier = building_spellings.get_or_insert(building_key, row.building)
+    if earlier != row.building {
+      fail BadLine {
+        line,
+        reason: "building {row.building} is spelled differently on an earlier line, as {earlier}",
+      }
     }
 
     unit = read_unit(row, edit people)
@@ -44,8 +62,6 @@ pub fn read_roll(text: Str, edit people: People) -> Roll {
 
 fn read_unit(row: RollRow, edit people: People) -> Unit {
   line = row.line
-  if row.building.is_empty() { fail BadLine { line, reason: "the building is blank" } }
-
   share = read_share(row.share) else fail BadLine {
     line,
     reason: "expected a share above 0, up to four billion, in at most 9 decimal places",

@@ -18,7 +18,9 @@ test "a bad row is refused, with its line" {
   (row, reason) = each(
     ("1,West,1,Bo", "unit 1 is listed twice"),
     (",East,1,Bo", "the unit is blank"),
+    ("\u{200b},East,1,Bo", "the unit is blank"),
     ("2,,1,Bo", "the building is blank"),
+    ("2,\u{200b},1,Bo", "the building is blank"),
     ("2,East,1, ; ", "unit 2 has no owner"),
     ("2,East,4000000000,Bo", "the shares add up to more than four billion"),
     ("2,East,1,Bo,Cy", "expected 4 cells, but found 5"),
