@@ -34,3 +34,10 @@ test "a share that can't be held exactly is refused" {
 }
 
 expect roll_of("") fails BadLine { line: 1, reason: "no units follow the header" }
+
+test "quotes that follow a space don't become part of a name" {
+  expect roll_of(each(`1, East, 1, "Ann; Al"`, `1, "East", 1, Ann`)) fails BadLine {
+    line: 2,
+    reason: "a cell has a space before its opening quote",
+  }
+}
