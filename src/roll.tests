@@ -1,3 +1,6 @@
+import csv
+import unicode
+
 fn roll_of(rows: Str) -> Roll {
   var people = People()
   read_roll("unit,building,share,owners\n{rows}", edit people)
@@ -40,4 +43,28 @@ test "quotes that follow a space don't become part of a name" {
     line: 2,
     reason: "a cell has a space before its opening quote",
   }
+}
+
+data PlainRow { unit: Text, building: Text, share: Text, owners: Text }
+PlainRow is csv.Csv
+
+test "Python reads a cell as the meeting's files are read, or refuses it as they do" {
+  var cells: List<Text> = ["1", "East", "2", "Ann"]
+  (column, quote) = (each(0..4), each("", `"`))
+  (before, after) = (each("", " ", "\t", "\u{a0}"), each("", " "))
+  cells[column] = "{before}{quote}{cells[column]}{quote}{after}"
+  text = "unit,building,share,owners\n{cells.join(",")}"
+
+  var expected = List<Text>()
+  input.each_row<PlainRow>(text, (row, _) => {
+    for cell in [row.unit, row.building, row.share, row.owners] {
+      expected.push(unicode.trim(cell))
+    }
+  }) catch refused {
+    expect Legacy.read_roll(text) fails BadLine { line: refused.line, .. }
+    return
+  }
+
+  row = Legacy.read_roll(text)[0]
+  expect [row.id, row.building, row.share] + row.owners == expected
 }
