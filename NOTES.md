@@ -21,6 +21,7 @@ SPEC.md is a brief, so these were decided without the owner.
 - Shares are above 0, have at most 9 decimal places and total at most four billion. Any other roll is refused, and never rounded.
 - Names match whatever their case, spacing, invisible characters and style of hyphen or apostrophe. Accents count, but the dot on an i doesn't.
 - The ids of units, buildings and motions match exactly. A roll is refused if two of its units, or two of its buildings, would match as names do.
+- A CSV cell with a space outside its quotes is refused.
 - A ballot from someone with no right to cast it, which includes an owner whose name is misspelled, is set aside and listed.
 - An unknown unit, motion, kind, building or JSON field stops the count, and so does a second ballot from one person for the same unit and motion.
 - A unit's latest properly signed proxy replaces its earlier ones, and revoking it doesn't revive them. Of two signed on one day, the one further down the file is the later.

@@ -54,6 +54,9 @@ def _numbered_rows(text):
     reader = csv.reader(io.StringIO(text.removeprefix("\ufeff"), newline=""), strict=True)
     try:
         for row in reader:
+            # The csv module would keep such quotes, as part of a name.
+            if any(cell[:1].isspace() and cell.lstrip().startswith('"') for cell in row):
+                raise RollError(reader.line_num, "a cell has a space before its opening quote")
             cells = [cell.strip() for cell in row]
             if any(cells):
                 yield reader.line_num, cells
