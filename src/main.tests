@@ -92,3 +92,11 @@ test "a roll that spells a unit or a building in two ways is refused" with scena
       == CommandResult { exit_code: 1, stderr: "condo-votes: roll.csv: line 9: {message}\n" }
   })
 }
+
+test "a cell can't add a line to an error, or hide the rest of it" with scenarios {
+  with_sample(() => {
+    amend("m/ballots.csv", "1,E2", "1,\"E\n\u{1b}[8m2\"")
+    expect run_count().stderr
+      == "condo-votes: m/ballots.csv: line 4: unit E\\n\\x1b[8m2 isn't on the roll\n"
+  })
+}
