@@ -2,6 +2,7 @@
 import cli
 import io
 import json
+import system
 import ./audit { Records }
 import ./bylaws { read_bylaws }
 import ./input { BadLine, People }
@@ -69,8 +70,7 @@ fn run(options: Options) {
 fn main() -> u8 {
   options = cli.read<Options>("condo-votes") catch e { return cli.report(e) }
   run(options) catch failure {
-    io.print_error("condo-votes: {failure.message}")
-    return 1
+    return io.report(1, "condo-votes: {system.unquoted_line(failure.message)}")
   }
 
   0

@@ -97,6 +97,6 @@ test "a cell can't add a line to an error, or hide the rest of it" with scenario
   with_sample(() => {
     amend("m/ballots.csv", "1,E2", "1,\"E\n\u{1b}[8m2\"")
     expect run_count().stderr
-      == "condo-votes: m/ballots.csv: line 4: unit E\\n\\x1b[8m2 isn't on the roll\n"
+      == "condo-votes: m/ballots.csv: line 4: unit E\\x0a\\x1b[8m2 isn't on the roll\n"
   })
 }
