@@ -1,0 +1,50 @@
+#!/usr/bin/env python3
+"""Checks that the built program's time grows in step with the size of a meeting."""
+
+import json
+import os
+import subprocess
+import time
+from pathlib import Path
+
+BYLAWS = Path(__file__).resolve().parent.parent / "sample" / "bylaws.json"
+
+# Each gives the parts of a meeting that grow with `n`.
+SHAPES = {
+    "fourplexes": lambda n: dict(units=1000 * n, buildings=250 * n),
+}
+
+
+def write_csv(name, header, rows):
+    Path(name).write_text("\n".join([header, *rows]))
+
+
+def write_meeting(units, buildings):
+    """Every motion needs each building's approval, and every owner votes for it."""
+    agenda = [{"id": "0", "title": "T", "kind": "alteration"}]
+    roll = [f"{u},B{u % buildings},1.25,Owner {u}" for u in range(units)]
+    ballots = [f"0,{u},Owner {u},yes" for u in range(units)]
+    on_file = []
+
+    Path("agenda.json").write_text(json.dumps({"date": "2027-03-31", "motions": agenda}))
+    write_csv("roll.csv", "unit,building,share,owners", roll)
+    write_csv("ballots.csv", "motion,unit,voter,choice", ballots)
+    write_csv("proxies.csv", "unit,holder,signed_by,signed,revoked", on_file)
+
+
+def seconds_for(shape):
+    write_meeting(**shape)
+    start = time.monotonic()
+    report = subprocess.check_output([os.environ["PROGRAM"], "roll.csv", BYLAWS, "."])
+    assert b"Motion 0, T (alteration): passes" in report
+    return time.monotonic() - start
+
+
+def slowdown(shape):
+    return seconds_for(shape(20)) / seconds_for(shape(1))
+
+
+for name, shape in SHAPES.items():
+    # A busy machine can slow any one run, but work that's quadratic is slow every time.
+    is_in_step = any(slowdown(shape) < 50 for _ in range(3))
+    assert is_in_step, f"20 times as many {name} take over 50 times as long"
