@@ -12,6 +12,10 @@ BYLAWS = Path(__file__).resolve().parent.parent / "sample" / "bylaws.json"
 # Each gives the parts of a meeting that grow with `n`.
 SHAPES = {
     "fourplexes": lambda n: dict(units=1000 * n, buildings=250 * n),
+    "named houses": lambda n: dict(units=500 * n, buildings=500 * n, named=500 * n),
+    "motions": lambda n: dict(units=50, motions=25 * n),
+    "proxies": lambda n: dict(units=1000 * n, proxies=2000 * n),
+    "proxies for one unit": lambda n: dict(units=1, proxies=2000 * n),
 }
 
 
@@ -19,12 +23,15 @@ def write_csv(name, header, rows):
     Path(name).write_text("\n".join([header, *rows]))
 
 
-def write_meeting(units, buildings):
+def write_meeting(units, buildings=1, named=0, motions=1, proxies=0):
     """Every motion needs each building's approval, and every owner votes for it."""
-    agenda = [{"id": "0", "title": "T", "kind": "alteration"}]
+    agenda = [{"id": str(m), "title": "T", "kind": "alteration"} for m in range(motions)]
+    if named:
+        agenda[0]["buildings"] = [f"B{b}" for b in range(named)]
     roll = [f"{u},B{u % buildings},1.25,Owner {u}" for u in range(units)]
-    ballots = [f"0,{u},Owner {u},yes" for u in range(units)]
-    on_file = []
+    ballots = [f"{m},{u},Owner {u},yes" for m in range(motions) for u in range(units)]
+    ballots += [f"0,{p % units},Holder {p},no" for p in range(proxies)]
+    on_file = [f"{p % units},Holder {p},Owner {p % units},2027-03-01," for p in range(proxies)]
 
     Path("agenda.json").write_text(json.dumps({"date": "2027-03-31", "motions": agenda}))
     write_csv("roll.csv", "unit,building,share,owners", roll)
