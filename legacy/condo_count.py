@@ -6,7 +6,7 @@ so the shortcuts that the count takes are kept on purpose.
 
 import csv
 import io
-from collections import Counter, namedtuple
+from collections import Counter, defaultdict, namedtuple
 from decimal import ROUND_HALF_UP, Decimal
 
 # `share` is the text of the cell, and `line` is where the unit is in the file.
@@ -87,7 +87,12 @@ def count_motion(roll, proxies, ballots, rules):
         elif (ballot.unit, ballot.voter) in proxies:
             by_proxy.setdefault(ballot.unit, ballot)
 
-    percents = [_percent_reached(rule, roll, [in_person, by_proxy]) for rule in rules]
+    units_in = defaultdict(list, {None: roll})
+    for unit in roll:
+        units_in[unit.building].append(unit)
+
+    piles = [in_person, by_proxy]
+    percents = [_percent_reached(rule, units_in[rule.building], piles) for rule in rules]
     missed = [
         rule
         for rule, reached in zip(rules, percents)
@@ -100,15 +105,14 @@ def count_motion(roll, proxies, ballots, rules):
     return Result(outcome, percents, list(in_person.values()), list(by_proxy.values()))
 
 
-def _percent_reached(rule, roll, piles):
+def _percent_reached(rule, units, piles):
     total, votes = 0, Counter()
-    for unit in roll:
-        if rule.building in (None, unit.building):
-            weight = 1 if rule.by_units else Decimal(unit.share)
-            total += weight
-            for pile in piles:
-                if unit.id in pile:
-                    votes[pile[unit.id].choice] += weight
+    for unit in units:
+        weight = 1 if rule.by_units else Decimal(unit.share)
+        total += weight
+        for pile in piles:
+            if unit.id in pile:
+                votes[pile[unit.id].choice] += weight
 
     # An abstention always helps to make a quorum, and is then left out of the vote.
     if rule.is_quorum:

@@ -1,7 +1,7 @@
 // Finds what a motion turns on, by recounting it with each mix of the older count's mistakes.
 import ./count { Check, Count, Outcome, Purpose, Requirement }
 import ./legacy { Legacy, OldCount }
-import ./tally { Tally }
+import ./tally { Poll }
 import ./votes { UnitVote, Vote }
 
 pub table Cause | words: Str {
@@ -39,13 +39,13 @@ pub fn recount(mistakes: [Cause], votes: [UnitVote], exact: Count, older: OldCou
   // The older count keeps two piles of ballots, and a unit may be in both.
   in_person = votes.map(entry => UnitVote { ..entry, vote: vote_in_person(entry, mistakes, older) })
   by_proxy = votes.map(entry => UnitVote { ..entry, vote: vote_by_proxy(entry, mistakes, older) })
+  (owners, proxies) = (Poll(in_person), Poll(by_proxy))
 
   checks = exact.checks.map(check => {
     Requirement { purpose, measure, building, .. } = check.requirement
     Check {
       requirement: Requirement { ..check.requirement, purpose: purpose_with(mistakes, purpose) },
-      tally: Tally.of(in_person, measure, building)
-        .plus_votes(Tally.of(by_proxy, measure, building)),
+      tally: owners.tally(measure, building).plus_votes(proxies.tally(measure, building)),
     }
   })
 

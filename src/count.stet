@@ -1,7 +1,7 @@
 // The exact count of a motion.
 import ./bylaws { ApprovalRule, Base, Bylaws, Measure }
 import ./meeting { Motion }
-import ./tally { Tally, power_for, total_power }
+import ./tally { Poll, Tally, power_for, total_power }
 import ./threshold { Margin, Threshold, Weight }
 import ./votes { UnitVote }
 
@@ -50,7 +50,8 @@ pub fn count_motion(bylaws: Bylaws, motion: Motion, votes: [UnitVote]) -> Count 
   claim every check in result.checks { is_tally_of(check, votes) }
   claim (result.outcome is :passed) == every check in result.checks { check.is_met() }
 
-  checks = quorum_checks(bylaws, votes) + approval_checks(motion, votes)
+  poll = Poll(votes)
+  checks = quorum_checks(bylaws, poll) + approval_checks(motion, poll)
   Count { outcome: outcome_after(checks.filter(check => not check.is_met())), checks }
 }
 
@@ -84,43 +85,43 @@ pub fn outcome_after(missed: [Check]) -> Outcome {
   if missed.is_empty() { :passed } else { :failed }
 }
 
-fn quorum_checks(bylaws: Bylaws, votes: [UnitVote]) -> List<Check> {
+fn quorum_checks(bylaws: Bylaws, poll: Poll) -> List<Check> {
   claim every check in result { check.requirement.purpose is :quorum(_) }
-  claim has_quorum(bylaws, votes) == every check in result { check.is_met() }
+  claim has_quorum(bylaws, poll.votes) == every check in result { check.is_met() }
   claim result.map(check => check.requirement) == quorum_requirements(bylaws)
-  claim every check in result { is_tally_of(check, votes) }
+  claim every check in result { is_tally_of(check, poll.votes) }
 
   purpose = Purpose.quorum(bylaws.abstentions_count_for_quorum)
   bylaws.quorum.map(
     rule => check_of(
       Requirement { purpose, measure: rule.count, threshold: rule.needs, building: none },
-      votes,
+      poll,
     )
   )
 }
 
-fn approval_checks(motion: Motion, votes: [UnitVote]) -> List<Check> {
+fn approval_checks(motion: Motion, poll: Poll) -> List<Check> {
   claim every check in result { check.requirement.purpose is :approval(_) }
-  claim is_approved(motion, votes) == every check in result { check.is_met() }
+  claim is_approved(motion, poll.votes) == every check in result { check.is_met() }
   claim result.map(check => check.requirement) == approval_requirements(motion)
-  claim every check in result { is_tally_of(check, votes) }
+  claim every check in result { is_tally_of(check, poll.votes) }
 
-  motion.approvals.flat_map(rule => rule_checks(rule, motion.buildings, votes))
+  motion.approvals.flat_map(rule => rule_checks(rule, motion.buildings, poll))
 }
 
-fn rule_checks(rule: ApprovalRule, buildings: [Text], votes: [UnitVote]) -> List<Check> {
+fn rule_checks(rule: ApprovalRule, buildings: [Text], poll: Poll) -> List<Check> {
   claim every check in result { check.requirement.purpose is :approval(_) }
-  claim is_satisfied(rule, buildings, votes) == every check in result { check.is_met() }
+  claim is_satisfied(rule, buildings, poll.votes) == every check in result { check.is_met() }
   claim result.map(check => check.requirement) == rule_requirements(rule, buildings)
-  claim every check in result { is_tally_of(check, votes) }
+  claim every check in result { is_tally_of(check, poll.votes) }
 
-  if not rule.in_each_building { return [approval_check(rule, none, votes)] }
-  buildings.map(building => approval_check(rule, building, votes))
+  if not rule.in_each_building { return [approval_check(rule, none, poll)] }
+  buildings.map(building => approval_check(rule, building, poll))
 }
 
-fn approval_check(rule: ApprovalRule, building: Text?, votes: [UnitVote]) -> Check {
+fn approval_check(rule: ApprovalRule, building: Text?, poll: Poll) -> Check {
   claim result.requirement.purpose is :approval(_)
-  claim result.is_met() == approves(rule, votes, building)
+  claim result.is_met() == approves(rule, poll.votes, building)
 
   check_of(
     Requirement {
@@ -129,12 +130,12 @@ fn approval_check(rule: ApprovalRule, building: Text?, votes: [UnitVote]) -> Che
       threshold: rule.needs,
       building,
     },
-    votes,
+    poll,
   )
 }
 
-fn check_of(take requirement: Requirement, votes: [UnitVote]) -> Check {
-  Check { tally: Tally.of(votes, requirement.measure, requirement.building), requirement }
+fn check_of(take requirement: Requirement, poll: Poll) -> Check {
+  Check { tally: poll.tally(requirement.measure, requirement.building), requirement }
 }
 
 // The rest says what the bylaws mean, for the claims. It uses none of the code above.

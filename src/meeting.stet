@@ -70,11 +70,12 @@ fn affected_buildings(item: AgendaItem, approvals: ApprovalRules, known: Buildin
     fail BadMotion { id, reason: "its list of buildings is empty" }
   }
 
-  if named.first_where(name => not known.has(name)) is some(name) {
+  (on_roll, affected) = (Set.of(known), Set.of(named))
+  if named.first_where(name => not on_roll.has(name)) is some(name) {
     fail BadMotion { id, reason: "building {name} isn't on the roll" }
   }
 
-  known.filter(name => named.has(name))
+  known.filter(name => affected.has(name))
 }
 
 data BallotRow { motion: Text, unit: Text, voter: Text, choice: Text }

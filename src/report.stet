@@ -53,7 +53,7 @@ fn section(finding: Finding) -> Text {
 }
 
 fn tally_row(finding: Finding, measure: Measure) -> List<Text> {
-  Tally { yes, no, abstain, total } = Tally.of(finding.votes, measure, none)
+  Tally { yes, no, abstain, total } = Tally.of(finding.votes, measure)
   ["By {measure.name}"] + [yes, no, abstain, total - yes - no - abstain].map(weight_text)
 }
 

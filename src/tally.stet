@@ -24,20 +24,42 @@ pub spec fn total_power(votes: [UnitVote], measure: Measure, building: Text?) ->
   votes.sum(entry => power(entry, measure, building))
 }
 
+// The votes on a motion. They're grouped by building too, so that tallying each building in turn
+// goes through the roll only once.
+pub type Poll { pub readonly votes: [UnitVote], by_building: Map<Text, List<UnitVote>> }
+  claim every name, group in @by_building {
+    group == @votes.filter(entry => entry.building == name)
+  }
+  claim every entry in @votes { @by_building.has(entry.building) }
+
+pub fn Poll.new(votes: [UnitVote]) -> Poll {
+  Poll { votes, by_building: votes.group_by(entry => entry.building) }
+}
+
 // Tallies one building, or with none, the whole association.
-pub fn Tally.of(votes: [UnitVote], measure: Measure, building: Text?) -> Tally {
-  claim result.yes.units == power_for(:yes, votes, measure, building)
-  claim result.no.units == power_for(:no, votes, measure, building)
-  claim result.abstain.units == power_for(:abstain, votes, measure, building)
-  claim result.total.units == total_power(votes, measure, building)
+pub fn Poll.tally(self, measure: Measure, building: Text?) -> Tally {
+  claim result.yes.units == power_for(:yes, @votes, measure, building)
+  claim result.no.units == power_for(:no, @votes, measure, building)
+  claim result.abstain.units == power_for(:abstain, @votes, measure, building)
+  claim result.total.units == total_power(@votes, measure, building)
 
   // There are never more votes than there is ownership.
   claim result.yes.units + result.no.units + result.abstain.units <= result.total.units
 
+  name = building else return Tally.of(@votes, measure)
+  group = @by_building.get(name) else return Tally {}
+  Tally.of(group, measure)
+}
+
+pub fn Tally.of(votes: [UnitVote], measure: Measure) -> Tally {
+  claim result.yes.units == power_for(:yes, votes, measure, none)
+  claim result.no.units == power_for(:no, votes, measure, none)
+  claim result.abstain.units == power_for(:abstain, votes, measure, none)
+  claim result.total.units == total_power(votes, measure, none)
+  claim result.yes.units + result.no.units + result.abstain.units <= result.total.units
+
   var tally = Tally {}
   for entry in votes {
-    if building is some(name) and name != entry.building { continue }
-
     weight: Weight = match measure {
       :shares => entry.share
       :units => 1
