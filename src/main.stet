@@ -53,12 +53,19 @@ fn run(options: Options) {
     last load_records(options) returned loaded and identical(loaded, examined)
   }
 
-  claim before report.write(_, written) {
-    last audit.examine returned found and identical(found, written)
+  claim before report.write(described, written) {
+    last audit.examine(examined) returned found
+      and identical(examined, described)
+      and identical(found, written)
   }
 
   claim before io.write_stdout(printed) {
     last report.write returned text and printed == text.bytes
+  }
+
+  // It succeeds only if that report, and nothing else, was printed in full.
+  claim if succeeds {
+    last report.write returned text and io.printed() == text.bytes
   }
 
   records = load_records(options)

@@ -28,12 +28,28 @@ Agenda is Json
 pub data BadMotion { id: Text, reason: Text }
 
 pub fn read_agenda(text: Str, roll: Roll, bylaws: Bylaws) -> Meeting {
+  schedule(json.decode_strict<Agenda>(text), roll, bylaws)
+}
+
+fn schedule(agenda: Agenda, roll: Roll, bylaws: Bylaws) -> Meeting {
+  claim if succeeds {
+    result.date == agenda.date and result.motions.size == agenda.motions.size
+  }
+
+  // Each item becomes a motion of its own kind, and no building that it affects is left out.
+  claim if succeeds {
+    every item in agenda.motions {
+      result.motions.get(item.id) is some(motion)
+        and (motion.id, motion.title, motion.kind) == (item.id, item.title, item.kind)
+        and every name: Text { motion.buildings.has(name) == affects(item, name, roll) }
+    }
+  }
+
   // A motion needs the approvals that the bylaws give for its kind.
   claim if succeeds {
     every _, motion in result.motions { bylaws.kinds.get(motion.kind) == motion.approvals }
   }
 
-  agenda = json.decode_strict<Agenda>(text)
   known = buildings(roll)
   var motions = Map<Text, Motion>()
   for item in agenda.motions {
@@ -76,6 +92,11 @@ fn affected_buildings(item: AgendaItem, approvals: ApprovalRules, known: Buildin
   }
 
   known.filter(name => affected.has(name))
+}
+
+spec fn affects(item: AgendaItem, building: Text, roll: Roll) -> Bool {
+  if item.buildings is some(named) { return named.has(building) }
+  any _, unit in roll { unit.building == building }
 }
 
 data BallotRow { motion: Text, unit: Text, voter: Text, choice: Text }

@@ -15,12 +15,22 @@ pub data Unit { building: Text, share: Share, owners: List<Text> }
 pub type Roll = Map<Text, Unit>
 
 pub fn read_roll(text: Str, edit people: People) -> Roll {
+  check_rows(Legacy.read_roll(text), edit people)
+}
+
+fn check_rows(rows: [RollRow], edit people: People) -> Roll {
   claim if succeeds { not result.is_empty() }
   claim if succeeds { has_one_spelling_of_each(result) }
 
+  // Each row becomes one unit, in its own building and with its own share.
+  claim if succeeds {
+    result.size == rows.size and every row in rows { is_listed(row, result) }
+  }
+
   var roll = Roll(), total: Weight = 0
   var unit_keys = Set<Text>(), building_spellings = Map<Text, Text>()
-  for row in Legacy.read_roll(text) {
+  for at, row in rows {
+    invariant roll.size == at and every done in rows[..at] { is_listed(done, roll) }
     invariant every id, unit in roll {
       unit_keys.has(spelling_key(id))
         and building_spellings.get(spelling_key(unit.building)) == unit.building
@@ -61,6 +71,10 @@ pub fn read_roll(text: Str, edit people: People) -> Roll {
 }
 
 fn read_unit(row: RollRow, edit people: People) -> Unit {
+  claim if succeeds {
+    result.building == row.building and Weight.read(row.share) == result.share
+  }
+
   line = row.line
   share = read_share(row.share) else fail BadLine {
     line,
@@ -83,6 +97,11 @@ pub fn buildings(roll: Roll) -> List<Text> {
   }
 
   Set.of(roll.map((_, unit) => unit.building)).keys()
+}
+
+spec fn is_listed(row: RollRow, roll: Roll) -> Bool {
+  unit = roll.get(row.id) else return false
+  unit.building == row.building and Weight.read(row.share) == unit.share
 }
 
 // No unit is counted again, and no building is split in two, under another spelling.
