@@ -83,7 +83,7 @@ test "an owner whose name was pasted with an invisible mark overrides the proxy"
 
 test "a roll that spells a unit or a building in two ways is refused" with scenarios {
   (row, message) = each(
-    ("W3,west,", "building west is spelled differently on an earlier line, as West"),
+    ("W3,west,", "building west is spelled differently on line 7, as West"),
     ("w2,West,12.30,Iris Novak\nW3,West,", "unit w2 is listed twice"),
   )
   with_sample(() => {

@@ -48,9 +48,10 @@ fn check_rows(rows: [RollRow], edit people: People) -> Roll {
 
     earlier = building_spellings.get_or_insert(building_key, row.building)
     if earlier != row.building {
+      first = rows.first_where(other => other.building == earlier) else panic("a row spelled it so")
       fail BadLine {
         line,
-        reason: "building {row.building} is spelled differently on an earlier line, as {earlier}",
+        reason: "building {row.building} is spelled differently on line {first.line}, as {earlier}",
       }
     }
 
