@@ -6,6 +6,10 @@ SPEC.md is a brief, so these were decided without the owner.
 - **What happens when joint owners can't settle on a vote?** The unit abstains, and its proxy is still overridden. Some bylaws divide the share instead, which isn't offered.
 - **Who is present?** Quorum is taken on each motion, from the ballots. There's no sign-in sheet, so someone who attends and doesn't vote has to be recorded as abstaining.
 - **Does a building need a quorum of its own?** No. Bylaws can get that effect by measuring its approval against its whole roll.
+- **Should a ballot with an unknown name stop the count?** It's set aside and listed. So if an owner's name is misspelled on their ballot, their proxy's counts instead. Stopping would catch that, but the tellers would have to delete each stranger's ballot.
+- **Should the bylaws list the buildings and the total of the shares?** Nothing checks the roll against them. So "Wset" for "West" makes another building, and "E 5" beside "E5" another unit.
+- **Should a line break in a CSV cell be refused?** It's allowed, as in an address. So two stray quotes, such as ditto marks in a column of notes, join the lines between them into one cell, and those rows are lost without a word.
+- **Does an overridden proxy count toward its holder's limit?** Yes, so the holder's next one is refused even if the first owner votes in person. The alternative is to apply the limit anew on each motion.
 
 ## Rules that must always hold
 1. Each unit counts at most once on a motion.
@@ -22,10 +26,10 @@ SPEC.md is a brief, so these were decided without the owner.
 - Names match whatever their case, spacing, invisible characters and style of hyphen or apostrophe. Accents count, but the dot on an i doesn't.
 - The ids of units, buildings and motions match exactly. A roll is refused if two of its units, or two of its buildings, would match as names do.
 - A CSV cell with a space outside its quotes is refused.
-- A ballot from someone with no right to cast it, which includes an owner whose name is misspelled, is set aside and listed.
+- A ballot from someone with no right to cast it is set aside and listed.
 - An unknown unit, motion, kind, building or JSON field stops the count, and so does a second ballot from one person for the same unit and motion.
 - A unit's latest properly signed proxy replaces its earlier ones, and revoking it doesn't revive them. Of two signed on one day, the one further down the file is the later.
 - A proxy is good from the day it's signed through `valid_days` days later. One that's revoked on the day of the meeting doesn't count.
 - If several of one holder's proxies for a unit were refused, the reason shown is that of the one signed last.
-- A holder who is over the limit keeps the earliest proxies. One still takes up a place when its owner votes in person.
+- A holder who is over the limit keeps the earliest proxies.
 - The older count is given the same checked records as the exact one, so the spelling of a name never makes them differ.

@@ -59,15 +59,20 @@ The proofs start from the roll, bylaws, agenda, proxies and ballots as they were
 - Exactly two thirds meets "at least 2/3" and fails "more than 2/3", and more support never turns a threshold that was met into a miss.
 - A motion passes exactly when it has a quorum and every approval that its rules ask for, in each affected building where they say so. If it needs the buildings' approval, it can't pass without a yes in each of them.
 
+Some steps on either side of the count are proved too.
+- In a roll that's accepted, each row that Python read is one unit, with that row's building and share. No two units or buildings differ only in ways that are ignored in names, such as case. Which ways those are is only tested.
+- In an agenda that's accepted, each item is one motion, with its kind's rules and the buildings that it affects.
+- A count succeeds only if its whole report was printed.
+
 ## What's checked on every run
 The program stops with no report if either of these is false.
 - A motion affects at least one building. The proof about the buildings' approval relies on this.
 - An outcome that differs from the older count's has some explanation. So a change to the older count's rules needs a matching change in src/causes.stet, and in test/model.py.
 
 ## What's only tested
-- Reading the files, which includes matching names, reading a threshold, and giving each motion its ballots, rules and buildings. Some steps of that have claims, but the whole doesn't.
+- Reading the files, which includes matching names, reading a threshold, and giving each unit its owners and each motion its ballots. Nothing proves that a good file is accepted.
 - Wording the report, which includes each margin's digits and which column an outcome goes in.
 - The Python code, and what a motion turns on.
 - Which ballots are listed as set aside, and the reason given for each.
 
-test/model.py tests these together. It compares both counts' outcomes and figures, what each motion turns on and the ballots set aside with an independent model, on random meetings of up to 20,000 units.
+test/model.py tests these together. It compares both counts' outcomes and figures, what each motion turns on and the ballots set aside with an independent model, on random meetings of up to 20,000 units. test/growth.py checks that the time grows in step with the numbers of buildings, motions and proxies.
