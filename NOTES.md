@@ -2,14 +2,9 @@
 
 ## Open questions
 SPEC.md is a brief, so these were decided without the owner.
-- **What exactly did the older count get wrong?** There was no real module to copy. Ours rounds to a tenth of a percent, treats abstentions one way whatever the bylaws say, takes any proxy on file even when the owner voted too, and lets the first joint owner's ballot stand for the unit.
-- **What happens when joint owners can't settle on a vote?** The unit abstains, and its proxy is still overridden. Some bylaws divide the share instead, which isn't offered.
-- **Who is present?** Quorum is taken on each motion, from the ballots. There's no sign-in sheet, so someone who attends and doesn't vote has to be recorded as abstaining.
-- **Does a building need a quorum of its own?** No. Bylaws can get that effect by measuring its approval against its whole roll.
 - **Should a ballot with an unknown name stop the count?** It's set aside and listed. So if an owner's name is misspelled on their ballot, their proxy's counts instead. Stopping would catch that, but the tellers would have to delete each stranger's ballot.
 - **Should the bylaws list the buildings and the total of the shares?** Nothing checks the roll against them. So "Wset" for "West" makes another building, and "E 5" beside "E5" another unit.
 - **Should a line break in a CSV cell be refused?** It's allowed, as in an address. So two stray quotes, such as ditto marks in a column of notes, join the lines between them into one cell, and those rows are lost without a word.
-- **Does an overridden proxy count toward its holder's limit?** Yes, so the holder's next one is refused even if the first owner votes in person. The alternative is to apply the limit anew on each motion.
 
 ## Rules that must always hold
 1. Each unit counts at most once on a motion.
@@ -20,6 +15,10 @@ SPEC.md is a brief, so these were decided without the owner.
 6. The older count never decides a motion, and wherever its outcome differs, the report says why.
 
 ## Other rules
+- The older count keeps its four mistakes. It rounds to a tenth of a percent, treats abstentions one way whatever the bylaws say, takes any proxy on file even when the owner voted too, and lets the first joint owner's ballot stand for the unit.
+- Joint owners who can't settle on a vote abstain. Their share isn't divided, and their proxy is still overridden.
+- Quorum is taken on each motion, from the ballots. So someone who attends and doesn't vote has to be recorded as abstaining.
+- A building needs no quorum of its own. Bylaws can get that effect by measuring its approval against its whole roll.
 - A threshold is never met by no votes at all, so a motion fails if everyone abstains, or if nobody votes in a building whose approval it needs.
 - A percentage in the bylaws is taken literally: 66.7% is not 2/3. A threshold of 0, above 100% or of "more than 100%" is refused, as are bylaws with no quorum rule.
 - Shares are above 0, have at most 9 decimal places and total at most four billion. Any other roll is refused, and never rounded.
@@ -30,6 +29,6 @@ SPEC.md is a brief, so these were decided without the owner.
 - An unknown unit, motion, kind, building or JSON field stops the count, and so does a second ballot from one person for the same unit and motion.
 - A unit's latest properly signed proxy replaces its earlier ones, and revoking it doesn't revive them. Of two signed on one day, the one further down the file is the later.
 - A proxy is good from the day it's signed through `valid_days` days later. One that's revoked on the day of the meeting doesn't count.
-- If several of one holder's proxies for a unit were refused, the reason shown is that of the one signed last.
-- A holder who is over the limit keeps the earliest proxies.
+- If several of one holder's proxies for a unit were refused, one reason is shown, which is that of the one signed last.
+- A holder who is over the limit keeps the earliest proxies. One that an owner overrides still counts toward the limit.
 - The older count is given the same checked records as the exact one, so the spelling of a name never makes them differ.
