@@ -24,6 +24,10 @@ fn amend(file: Str, from: Str, to: Str) {
   write_file(file, (read_file(file) else panic("it's in the sample")).replace(from, to))
 }
 
+fn stopped(message: Str) -> CommandResult {
+  CommandResult { exit_code: 1, stderr: "condo-votes: {message}\n" }
+}
+
 test "the sample meeting gives the sample report" with scenarios {
   with_sample(() => {
     expect run_count() == CommandResult { stdout: sample_report }
@@ -98,5 +102,15 @@ test "a cell can't add a line to an error, or hide the rest of it" with scenario
     amend("m/ballots.csv", "1,E2", "1,\"E\n\u{1b}[8m2\"")
     expect run_count().stderr
       == "condo-votes: m/ballots.csv: line 4: unit E\\x0a\\x1b[8m2 isn't on the roll\n"
+  })
+}
+
+test "a misspelled owner isn't outvoted by her stand-in" with scenarios {
+  with_sample(() => {
+    amend("m/ballots.csv", "3,W2,Iris Novak", "3,W2,Iris Novack")
+    expect run_count() == stopped(
+      "m/ballots.csv: line 25: Iris Novack neither owns unit W2 nor has a proxy for it, "
+        + "and a stand-in's ballot would count instead (its owners: Iris Novak)"
+    )
   })
 }
