@@ -124,3 +124,12 @@ spec fn is_entitled(ballot: Ballot, on_file: [proxies.Proxy], terms: Terms) -> B
       and proxies.is_authorized(proxy, terms)
   }
 }
+
+// The ballot is a stranger's, and its unit's vote is a stand-in's.
+pub spec fn contests_a_proxy(ballot: Ballot, finding: Finding, records: Records) -> Bool {
+  (any entry in finding.votes { entry.unit == ballot.unit and entry.vote is :by_proxy(_) })
+    and not (records.roll.get(ballot.unit) is some(unit) and unit.owners.has(ballot.voter))
+    and not any proxy in records.proxies {
+      proxy.unit == ballot.unit and proxy.holder == ballot.voter
+    }
+}

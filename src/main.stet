@@ -20,6 +20,13 @@ data Options {
 
 Options is cli.Cli { roll as "ROLL", bylaws as "BYLAWS", meeting as "MEETING" }
 
+// No report counts a stand-in's ballot for a unit that has a stranger's ballot on the same motion.
+claim before report.write(records, findings) {
+  every finding in findings {
+    every ballot in finding.motion.ballots { not audit.contests_a_proxy(ballot, finding, records) }
+  }
+}
+
 type Failure { message: Text }
 
 // Reads a file, and puts its name in front of whatever is wrong with it.
