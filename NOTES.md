@@ -2,7 +2,6 @@
 
 ## Open questions
 SPEC.md is a brief, so these were decided without the owner.
-- **Should a ballot with an unknown name stop the count?** It's set aside and listed. So if an owner's name is misspelled on their ballot, their proxy's counts instead. Stopping would catch that, but the tellers would have to delete each stranger's ballot.
 - **Should the bylaws list the buildings and the total of the shares?** Nothing checks the roll against them. So "Wset" for "West" makes another building, and "E 5" beside "E5" another unit.
 - **Should a line break in a CSV cell be refused?** It's allowed, as in an address. So two stray quotes, such as ditto marks in a column of notes, join the lines between them into one cell, and those rows are lost without a word.
 
@@ -13,6 +12,7 @@ SPEC.md is a brief, so these were decided without the owner.
 4. Nothing is rounded. Exactly two thirds meets "at least two thirds" and fails "more than two thirds", and the margin shown is the exact one.
 5. No motion passes without a quorum, or without every approval that the bylaws ask for.
 6. The older count never decides a motion, and wherever its outcome differs, the report says why.
+7. No report counts a stand-in's ballot for a unit that also has a stranger's ballot on that motion.
 
 ## Other rules
 - The older count keeps its four mistakes. It rounds to a tenth of a percent, treats abstentions one way whatever the bylaws say, takes any proxy on file even when the owner voted too, and lets the first joint owner's ballot stand for the unit.
@@ -25,7 +25,7 @@ SPEC.md is a brief, so these were decided without the owner.
 - Names match whatever their case, spacing, invisible characters and style of hyphen or apostrophe. Accents count, but the dot on an i doesn't.
 - The ids of units, buildings and motions match exactly. A roll is refused if two of its units, or two of its buildings, would match as names do.
 - A CSV cell with a space outside its quotes is refused.
-- A ballot from someone with no right to cast it is set aside and listed.
+- A ballot from someone with no right to cast it is set aside and listed, unless rule 7 stops the count.
 - An unknown unit, motion, kind, building or JSON field stops the count, and so does a second ballot from one person for the same unit and motion.
 - A unit's latest properly signed proxy replaces its earlier ones, and revoking it doesn't revive them. Of two signed on one day, the one further down the file is the later.
 - A proxy is good from the day it's signed through `valid_days` days later. One that's revoked on the day of the meeting doesn't count.

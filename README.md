@@ -48,12 +48,17 @@ sample/ has one of each.
 - ballots.csv has `motion`, `unit`, `voter` and `choice` (`yes`, `no` or `abstain`).
 - proxies.csv has `unit`, `holder`, `signed_by` (names, with semicolons), and the dates `signed` and `revoked` (blank if it wasn't). With no proxies, keep just the header.
 
+A *stranger* to a unit neither owns it nor holds any proxy filed for it, good or refused. If a stand-in's ballot would be a unit's vote, and a stranger also cast one for that unit on that motion, the count stops, since the stranger may be an owner whose name was mistyped. The error gives the first such ballot in the file.
+
+Anywhere else, a stranger's ballot is set aside and listed. **A misspelled owner's ballot is lost there, so the tellers must read the list.**
+
 ## What's proved
 The proofs start from the roll, bylaws, agenda, proxies and ballots as they were read, and end at the findings from which the report is worded. They say what's true of a count that finishes, and not that it will.
 - Each motion on the agenda is counted once, from its own ballots and this meeting's stand-ins. Nothing that the older count answers can change a unit's vote, an exact margin or the exact outcome.
 - A motion's count has one entry for each unit on the roll, with that unit's own share, and only that unit's ballots decide it. The votes in a tally never exceed the ownership.
 - Once an owner has cast a ballot, the unit's vote is the same as if there were no proxy. It's that owner's own choice, unless another of its owners cast a different one. Then the bylaws' rule for joint owners decides, and the unit abstains if that settles nothing.
 - If no owner cast a ballot, the stand-in's counts. A unit's yes or no is always on a ballot from one of its owners or its stand-in.
+- No report counts a stand-in's ballot for a unit that also has a stranger's ballot on that motion, and the check for strangers stops no other count.
 - Somebody is a unit's stand-in exactly when they hold a proxy for it that's signed by the owners whom the bylaws require, isn't postdated, replaced, revoked or expired, and is within the limits on who may hold proxies and how many.
 - A motion is checked against each threshold that applies to it, and no other. Each check's figures, verdict and margin are exact for the units' votes.
 - Exactly two thirds meets "at least 2/3" and fails "more than 2/3", and more support never turns a threshold that was met into a miss.
@@ -74,5 +79,6 @@ The program stops with no report if either of these is false.
 - Wording the report, which includes each margin's digits and which column an outcome goes in.
 - The Python code, and what a motion turns on.
 - Which ballots are listed as set aside, and the reason given for each.
+- Which stranger's ballot an error names.
 
-test/model.py tests these together. It compares both counts' outcomes and figures, what each motion turns on and the ballots set aside with an independent model, on random meetings of up to 20,000 units. test/growth.py checks that the time grows in step with the numbers of buildings, motions and proxies.
+test/model.py tests these together. It compares both counts' outcomes and figures, what each motion turns on, the ballots set aside and those that stop the count with an independent model, on random meetings of up to 20,000 units. test/growth.py checks that the time grows in step with the numbers of buildings, motions and proxies.

@@ -2,6 +2,7 @@
 import ./bylaws { Bylaws }
 import ./causes { Cause, find_causes }
 import ./count { Count }
+import ./input { BadLine }
 import ./legacy { Legacy, OldCount, OldRule }
 import ./meeting { Meeting, Motion }
 import ./proxies { Defect, StandIns, Terms }
@@ -114,6 +115,39 @@ fn objection_to(ballot: Ballot, owners: [Text], vote: Vote, stand_ins: StandIns)
 
   defect = stand_ins.refused.get((ballot.unit, ballot.voter)) else return :no_proxy
   :bad_proxy(defect)
+}
+
+// A stranger may be an owner whose name was mistyped, and whose ballot should override the proxy.
+// That's for the tellers to settle.
+pub fn check_strangers(records: Records, findings: [Finding]) {
+  claim succeeds == every finding in findings {
+    every ballot in finding.motion.ballots { not contests_a_proxy(ballot, finding, records) }
+  }
+
+  contesting = findings.flat_map(finding => contesting_ballots(finding, records))
+  Ballot { unit, voter, line, .. } = contesting.min_by(ballot => ballot.line) else return
+  owners = records.roll[unit].owners.join("; ")
+  fail BadLine {
+    line,
+    reason: "{voter} neither owns unit {unit} nor has a proxy for it, "
+      + "and a stand-in's ballot would count instead (its owners: {owners})",
+  }
+}
+
+fn contesting_ballots(finding: Finding, records: Records) -> List<Ballot> {
+  claim every ballot: Ballot {
+    result.has(ballot)
+      == (finding.motion.ballots.has(ballot) and contests_a_proxy(ballot, finding, records))
+  }
+
+  on_file = Set.of(records.proxies.map(proxy => (proxy.unit, proxy.holder)))
+  by_proxy =
+    Set.of(finding.votes.filter(entry => entry.vote is :by_proxy(_)).map(entry => entry.unit))
+  finding.motion.ballots.filter(ballot => {
+    by_proxy.has(ballot.unit)
+      and not records.roll[ballot.unit].owners.has(ballot.voter)
+      and not on_file.has((ballot.unit, ballot.voter))
+  })
 }
 
 spec fn is_entitled(ballot: Ballot, on_file: [proxies.Proxy], terms: Terms) -> Bool {

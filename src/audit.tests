@@ -56,7 +56,10 @@ fn records_of(units: [DrawnUnit], drawn: DrawnBylaws) -> Records {
       owners: entry.owners.map(owner => "{owner}"),
     }
 
-    for voter, choice in entry.ballots { ballots.push(Ballot { unit, voter: "{voter}", choice }) }
+    for voter, choice in entry.ballots {
+      ballots.push(Ballot { unit, voter: "{voter}", choice, line: 0 })
+    }
+
     if entry.proxy is some(DrawnProxy { holder, signer, day }) {
       on_file.push(Proxy {
         unit,

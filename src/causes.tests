@@ -26,7 +26,7 @@ fn compare(
 
   ballots = cast.split(',').map(ballot => {
     [unit, voter, choice] = ballot.words().list() else panic("a ballot has three words")
-    Ballot { unit, voter, choice: Choice.from_name(choice) else panic("that's a choice") }
+    Ballot { unit, voter, choice: Choice.from_name(choice) else panic("that's a choice"), line: 0 }
   })
 
   motion = Motion {

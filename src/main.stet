@@ -20,6 +20,8 @@ data Options {
 
 Options is cli.Cli { roll as "ROLL", bylaws as "BYLAWS", meeting as "MEETING" }
 
+fn Options.ballots(self) -> Path { "{@meeting.path()}/ballots.csv" }
+
 // No report counts a stand-in's ballot for a unit that has a stranger's ballot on the same motion.
 claim before report.write(records, findings) {
   every finding in findings {
@@ -29,9 +31,12 @@ claim before report.write(records, findings) {
 
 type Failure { message: Text }
 
-// Reads a file, and puts its name in front of whatever is wrong with it.
-fn load<T: Owned>(path: Path, parse: fn(Str) -> T fails BadLine | BadMotion | json.Error) -> T {
-  parse(io.read_text(path)) catch e {
+// Puts a file's name in front of whatever `step` finds wrong with it.
+fn in_file<T: Owned>(
+  path: Path,
+  step: fn() -> T fails BadLine | BadMotion | io.Error | json.Error,
+) -> T {
+  step() catch e {
     message: Text = match e {
       io.Error(error) => "{error.unquoted()}"
       json.Error(error) => "{path}: {error}"
@@ -43,6 +48,10 @@ fn load<T: Owned>(path: Path, parse: fn(Str) -> T fails BadLine | BadMotion | js
   }
 }
 
+fn load<T: Owned>(path: Path, parse: fn(Str) -> T fails BadLine | BadMotion | json.Error) -> T {
+  in_file(path, () => parse(io.read_text(path)))
+}
+
 fn load_records(options: Options) -> Records {
   var people = People()
   folder = options.meeting.path()
@@ -50,7 +59,7 @@ fn load_records(options: Options) -> Records {
   rules = load(options.bylaws.path(), text => read_bylaws(text))
   on_file = load("{folder}/proxies.csv", text => read_proxies(text, units, edit people))
   var held = load("{folder}/agenda.json", text => read_agenda(text, units, rules))
-  load("{folder}/ballots.csv", text => held.read_ballots(text, units, edit people))
+  load(options.ballots(), text => held.read_ballots(text, units, edit people))
   Records { roll: units, bylaws: rules, meeting: held, proxies: on_file }
 }
 
@@ -76,7 +85,9 @@ fn run(options: Options) {
   }
 
   records = load_records(options)
-  io.write_stdout(report.write(records, audit.examine(records))) catch e {
+  findings = audit.examine(records)
+  in_file(options.ballots(), () => audit.check_strangers(records, findings))
+  io.write_stdout(report.write(records, findings)) catch e {
     fail Failure { message: "the report is incomplete: {e}" }
   }
 }

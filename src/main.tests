@@ -114,3 +114,89 @@ test "a misspelled owner isn't outvoted by her stand-in" with scenarios {
     )
   })
 }
+
+// Replaces the sample with four units and three motions. Sam's proxy for W2 replaced Tess's.
+fn write_small_meeting(ballots: Str) {
+  write_file(
+    "roll.csv",
+    """
+      unit,building,share,owners
+      E1,East,20,Ada Okafor
+      E2,East,25.5,Carla Reyes
+      W1,West,24.5,Hugo Martin
+      W2,West,30,Iris Novak
+      """,
+  )
+  write_file(
+    "m/proxies.csv",
+    """
+      unit,holder,signed_by,signed,revoked
+      W2,Tess Young,Iris Novak,2026-10-01,
+      W2,Sam Ortiz,Iris Novak,2026-11-02,
+      """,
+  )
+  write_file(
+    "m/agenda.json",
+    `
+      {"date": "2026-11-18", "motions": [
+        {"id": "M1", "title": "Change the manager", "kind": "ordinary"},
+        {"id": "M2", "title": "Repaint the lobbies", "kind": "ordinary"},
+        {"id": "M3", "title": "Replace the gate", "kind": "ordinary"}
+      ]}
+      `,
+  )
+  write_file("m/ballots.csv", "motion,unit,voter,choice\n{ballots}")
+}
+
+test "the first stranger in the file stops the count, whatever the choices" with scenarios {
+  // Hugo owns another unit.
+  (voter, choice) = (each("Iris Novack", "Hugo Martin"), each("yes", "no", "abstain"))
+  with_sample(() => {
+    write_small_meeting("""
+      M3,W2,Lee Chan,yes
+
+      M2,W2,{voter},{choice}
+      M1,W2,Sam Ortiz,yes
+      M1,W2,Lee Chan,no
+      M2,W2,Sam Ortiz,abstain
+      """)
+    amend("roll.csv", "Iris Novak", "Iris Novak; Ivo Novak")
+    amend("m/proxies.csv", "Iris Novak", "Iris Novak; Ivo Novak")
+    expect run_count() == stopped(
+      "m/ballots.csv: line 4: {voter} neither owns unit W2 nor has a proxy for it, "
+        + "and a stand-in's ballot would count instead (its owners: Iris Novak; Ivo Novak)"
+    )
+  })
+}
+
+test "a refused holder, or a stranger where no stand-in counts, is only set aside" with scenarios {
+  with_sample(() => {
+    write_small_meeting("""
+      M1,E1,Ada Okafor,no
+      M1,E2,Carla Reyes,yes
+      M1,W1,Hugo Martin,no
+      M1,W2,Sam Ortiz,yes
+      M1,W2,Tess Young,no
+      M2,E2,Carla Reyes,yes
+      M2,W2,Sam Ortiz,yes
+      M2,W2,Lee Chan,yes
+      M2,W2,Iris Novak,no
+      M3,E2,Carla Reyes,yes
+      M3,W1,Hugo Martin,yes
+      M3,W2,Lee Chan,yes
+      """)
+    counted = run_count()
+    expect counted.exit_code == 0
+    expect counted.stdout.lines()[3..6] == [
+      "M1      Change the manager   passes       passes",
+      "M2      Repaint the lobbies  fails        passes       a wrongly counted proxy",
+      "M3      Replace the gate     no quorum    no quorum",
+    ]
+    expect counted.stdout.lines().filter(line => line.starts_with("  Unit")) == [
+      "  Unit W2    Tess Young  no      a later proxy replaced this one",
+      "  Unit W2    Sam Ortiz  yes     an owner's own ballot overrides the proxy",
+      "  Unit W2    Lee Chan   yes     not an owner of the unit, and has no proxy for it",
+      "  Unit W2    Lee Chan  yes     not an owner of the unit, and has no proxy for it",
+    ]
+  })
+}

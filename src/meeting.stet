@@ -120,6 +120,6 @@ pub fn Meeting.read_ballots(edit self, text: Str, roll: Roll, edit people: Peopl
       fail BadLine { line, reason: "{voter} has already voted for unit {row.unit} on this motion" }
     }
 
-    motion.ballots.push(Ballot { unit: row.unit, voter, choice })
+    motion.ballots.push(Ballot { unit: row.unit, voter, choice, line })
   })
 }

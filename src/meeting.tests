@@ -46,7 +46,7 @@ test "a motion that doesn't fit the bylaws or the roll is refused" {
 
 test "a ballot is read whatever its case and spacing" {
   expect meeting_of([`"kind": "plain"`], "A, 1, ann , Yes").motions["A"].ballots
-    == [Ballot { unit: "1", voter: "Ann", choice: :yes }]
+    == [Ballot { unit: "1", voter: "Ann", choice: :yes, line: 2 }]
 }
 
 test "a bad ballot is refused, with its line" {

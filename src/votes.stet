@@ -3,7 +3,7 @@ import ./bylaws { JointRule }
 import ./roll { Roll, Share }
 
 pub type Choice = yes | no | abstain
-pub data Ballot { unit: Text, voter: Text, choice: Choice }
+pub data Ballot { unit: Text, voter: Text, choice: Choice, line: Int }
 pub type Vote = absent | by_owners(Choice) | by_proxy(Choice)
 
 pub fn Vote.choice(self) -> Choice? {

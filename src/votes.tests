@@ -1,6 +1,6 @@
 // Ann, Al and Amy own the unit, and Pat holds its proxy.
 fn vote(rule: JointRule, cast: [(Str, Choice)]) -> Vote {
-  ballots = cast.map(((voter, choice)) => Ballot { unit: "1", voter, choice })
+  ballots = cast.map(((voter, choice)) => Ballot { unit: "1", voter, choice, line: 0 })
   resolve(["Ann", "Al", "Amy"], ballots, "Pat", rule)
 }
 

@@ -303,6 +303,20 @@ def model(roll, proxies, ballots, bylaws, motions):
         }
 
 
+def contesting(roll, proxies, ballots, bylaws):
+    """The strangers' ballots that stop the count, by line."""
+    holders = stand_ins(roll, proxies, bylaws["proxies"])
+    on_file = {(unit, holder) for unit, holder, *_ in proxies}
+    cast = {(motion, unit, voter) for motion, unit, voter, _ in ballots}
+    return {
+        line: (unit, voter)
+        for line, (motion, unit, voter, _) in enumerate(ballots, 2)
+        if (motion, unit, holders.get(unit)) in cast
+        and not any((motion, unit, owner) in cast for owner in roll[unit][3])
+        and (unit, voter) not in on_file
+    }
+
+
 def tally_row(power, count):
     cast = [power[None, count, choice] for choice in CHOICES]
     return [f"By {count}", *cast, power[None, count, "all"] - sum(cast)]
@@ -334,7 +348,7 @@ def retyped(rng, roll, proxies, ballots):
     )
 
 
-def program(roll, proxies, ballots, bylaws, motions):
+def run(roll, proxies, ballots, bylaws, motions):
     Path("agenda.json").write_text(json.dumps({"date": str(TODAY), "motions": motions}))
     Path("bylaws.json").write_text(json.dumps(bylaws))
     write_csv("roll.csv", "unit building share owners", roll)
@@ -342,7 +356,22 @@ def program(roll, proxies, ballots, bylaws, motions):
     write_csv("ballots.csv", "motion unit voter choice", ballots)
 
     command = [os.environ["PROGRAM"], "roll.csv", "bylaws.json", "."]
-    _, summary, body = subprocess.check_output(command, encoding="utf-8").split("\n\n", 2)
+    return subprocess.run(command, capture_output=True, encoding="utf-8")
+
+
+def check_stop(result, line, unit, voter, roll):
+    expected = (
+        f"condo-votes: ./ballots.csv: line {line}: {voter} neither owns unit {unit} nor has a proxy"
+        " for it, and a stand-in's ballot would count instead"
+        f" (its owners: {'; '.join(roll[unit][3])})\n"
+    )
+    found = unicodedata.normalize("NFC", result.stderr.lower())
+    assert (result.returncode, result.stdout, found) == (1, "", expected.lower()), (expected, found)
+
+
+def read_report(result):
+    assert result.returncode == 0, result.stderr
+    _, summary, body = result.stdout.split("\n\n", 2)
     sections = f"\n{body}".split("\nMotion ")[1:]
     for row, section in zip(read_table(summary), sections, strict=True):
         heading, _, tables = section.partition("\n")
@@ -401,9 +430,17 @@ def main():
     for seed, size in enumerate([1, 3, 4, 6, 9] * 20 + [20_000]):
         rng = random.Random(seed)
         bylaws = draw_bylaws(rng.choice)
-        records = draw_records(rng, size, bylaws["kinds"])
-        motions = draw_motions(rng, records[0], bylaws)
-        printed = program(*retyped(rng, *records), bylaws, motions)
+        roll, proxies, ballots = draw_records(rng, size, bylaws["kinds"])
+        motions = draw_motions(rng, roll, bylaws)
+        if stops := contesting(roll, proxies, ballots, bylaws):
+            result = run(*retyped(rng, roll, proxies, ballots), bylaws, motions)
+            check_stop(result, min(stops), *stops[min(stops)], roll)
+            seen["stopped"] += 1
+
+        # Once the tellers strike out just those ballots, there has to be a report.
+        kept = [ballot for line, ballot in enumerate(ballots, 2) if line not in stops]
+        records = roll, proxies, kept
+        printed = read_report(run(*retyped(rng, *records), bylaws, motions))
         for expected, found in zip(model(*records, bylaws, motions), printed, strict=True):
             for part, value in expected.items():
                 where = f"seed {seed}, motion {expected['id']}, {part}"
@@ -412,6 +449,7 @@ def main():
     assert all(seen[each] >= 20 for each in ("passes", "fails", "no quorum")), seen
     assert all(seen[each] >= 10 for each in [*MISTAKES, "offset", "either", "together"]), seen
     assert all(seen[each] >= 10 for each in REASONS.values()), seen
+    assert seen["stopped"] >= 10, seen
 
 
 main()
