@@ -200,3 +200,18 @@ test "a refused holder, or a stranger where no stand-in counts, is only set asid
     ]
   })
 }
+
+test "ditto marks in a column of notes don't swallow a row" with scenarios {
+  (file, line) = each(("m/ballots.csv", 21), ("m/proxies.csv", 3), ("roll.csv", 3))
+  with_sample(() => {
+    var noted = ""
+    for at, row in (read_file(file) else panic("it's in the sample")).lines() {
+      note = if line <= at + 1 <= line + 1 { `"` } else { "notes" }
+      noted.add("{row},{note}\n")
+    }
+
+    write_file(file, noted)
+    expect run_count()
+      == stopped("{file}: line {line}: a cell holds a line break, so look for a stray quote")
+  })
+}
