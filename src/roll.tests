@@ -68,3 +68,74 @@ test "Python reads a cell as the meeting's files are read, or refuses it as they
   row = Legacy.read_roll(text)[0]
   expect [row.id, row.building, row.share] + row.owners == expected
 }
+
+// Python reads the roll, and Stet reads the meeting's files.
+type CsvReader = python | stet
+
+fn units_read(reader: CsvReader, text: Str) -> List<Text> {
+  if reader is :python { return Legacy.read_roll(text).map(row => row.id) }
+
+  var units = List<Text>()
+  input.each_row<PlainRow>(text, (row, _) => units.push(row.unit))
+  units
+}
+
+const line_break: Text = "a cell holds a line break, so look for a stray quote"
+
+table Note      | cell: Str {
+  blank         | ""
+  word          | "late"
+  address       | `"12 Elm St, Apt 3"`
+  escaped_quote | `""""`
+  ditto         | `"`
+}
+
+test "each line is one row, or the first stray quote is reported" (
+  reader: CsvReader,
+  notes: List<[Note; 2]>,
+  is_windows: Bool,
+) {
+  ending = if is_windows { "\r\n" } else { "\n" }
+  var text = "unit,building,share,owners,notes,more{ending}"
+  for at, pair in notes {
+    text.add("{at},East,1,Ann,{pair[0].cell},{pair[1].cell}{ending}")
+  }
+
+  if notes.find_where(pair => pair.has(:ditto)) is some(at) {
+    expect units_read(reader, text) fails BadLine { line: at + 2, .. }
+  } else {
+    expect units_read(reader, text) == List.filled_by(notes.size, at => "{at}")
+  }
+}
+
+test "a line break anywhere in any cell is refused, with the line where its row begins" {
+  var rows: List<List<Text>> = [
+    ["unit", "building", "share", "owners", "notes"],
+    ["1", "East", "2", "Ann", "late"],
+    ["", "", "", "", ""],
+  ]
+  (row, column, mark) = (each(0..3), each(0..5), each("\n", "\r", "\r\n"))
+  cell = rows[row][column]
+  at = each(0, cell.size / 2, cell.size)
+  rows[row][column] = "\"{cell[..at]}{mark}{cell[at..]}\""
+
+  // A blank line comes before each row, even the header.
+  ending = each("\n", "\r\n")
+  text = rows.map(cells => "{ending}{cells.join(",")}").join(ending)
+  expect units_read(each(CsvReader.all), text) fails BadLine {
+    line: 2 * row + 2,
+    reason: line_break,
+  }
+}
+
+test "a stray quote is suggested even where it leaves its row malformed" {
+  later_notes = each(`,"`, `"12 Elm St",`, `" ,`)
+  text = "unit,building,share,owners,notes,more\n1,East,1,Ann,\",\n2,East,1,Bo,{later_notes}\n"
+  expect units_read(each(CsvReader.all), text) fails BadLine { line: 2, reason: line_break }
+}
+
+test "stray quotes are found however far apart they are" {
+  between = "2,East,1,Bo,\n".repeat(20_000)  // That's more than Python allows in a cell.
+  text = "unit,building,share,owners,notes\n1,East,1,Ann,\"\n{between}3,East,1,Cy,\"\n"
+  expect units_read(each(CsvReader.all), text) fails BadLine { line: 2, reason: line_break }
+}
