@@ -3,7 +3,6 @@
 ## Open questions
 SPEC.md is a brief, so these were decided without the owner.
 - **Should the bylaws list the buildings and the total of the shares?** Nothing checks the roll against them. So "Wset" for "West" makes another building, and "E 5" beside "E5" another unit.
-- **Should a line break in a CSV cell be refused?** It's allowed, as in an address. So two stray quotes, such as ditto marks in a column of notes, join the lines between them into one cell, and those rows are lost without a word.
 
 ## Rules that must always hold
 1. Each unit counts at most once on a motion.
@@ -13,6 +12,7 @@ SPEC.md is a brief, so these were decided without the owner.
 5. No motion passes without a quorum, or without every approval that the bylaws ask for.
 6. The older count never decides a motion, and wherever its outcome differs, the report says why.
 7. No report counts a stand-in's ballot for a unit that also has a stranger's ballot on that motion.
+8. No row of a CSV file is lost inside another.
 
 ## Other rules
 - The older count keeps its four mistakes. It rounds to a tenth of a percent, treats abstentions one way whatever the bylaws say, takes any proxy on file even when the owner voted too, and lets the first joint owner's ballot stand for the unit.

@@ -31,6 +31,8 @@ The exit code is 0 for a report, 1 if a file is wrong or the report can't be wri
 ## The files
 sample/ has one of each.
 
+No CSV cell may hold a line break, even in the header or a column that isn't used, so an address has to be on one line. Otherwise two stray quotes, such as ditto marks, would swallow the rows between them. Windows line endings between rows are fine.
+
 **The roll** is CSV, with the columns `unit`, `building`, `share` and `owners`. Semicolons separate joint owners. Shares needn't total 100, so floor areas will do, and three equal thirds can be written as 1, 1 and 1.
 
 **The bylaws** are JSON.
@@ -75,7 +77,7 @@ The program stops with no report if either of these is false.
 - An outcome that differs from the older count's has some explanation. So a change to the older count's rules needs a matching change in src/causes.stet, and in test/model.py.
 
 ## What's only tested
-- Reading the files, which includes matching names, reading a threshold, and giving each unit its owners and each motion its ballots. Nothing proves that a good file is accepted.
+- Reading the files, which includes matching names, refusing a line break in a cell, reading a threshold, and giving each unit its owners and each motion its ballots. Nothing proves that a good file is accepted.
 - Wording the report, which includes each margin's digits and which column an outcome goes in.
 - The Python code, and what a motion turns on.
 - Which ballots are listed as set aside, and the reason given for each.

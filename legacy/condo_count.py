@@ -23,6 +23,7 @@ Rule = namedtuple("Rule", "is_quorum by_units of_roll percent strict building")
 Result = namedtuple("Result", "outcome percents in_person by_proxy")
 
 ROLL_COLUMNS = ("unit", "building", "share", "owners")
+LINE_BREAK = "a cell holds a line break, so look for a stray quote"
 
 
 class RollError(Exception):
@@ -52,16 +53,21 @@ def read_roll(text):
 
 def _numbered_rows(text):
     reader = csv.reader(io.StringIO(text.removeprefix("\ufeff"), newline=""), strict=True)
+    line = 1  # Where the row that's being read begins.
     try:
         for row in reader:
+            # Two stray quotes would hide the rows between them in one cell.
+            if any("\n" in cell or "\r" in cell for cell in row):
+                raise RollError(line, LINE_BREAK)
             # The csv module would keep such quotes, as part of a name.
             if any(cell[:1].isspace() and cell.lstrip().startswith('"') for cell in row):
-                raise RollError(reader.line_num, "a cell has a space before its opening quote")
+                raise RollError(line, "a cell has a space before its opening quote")
             cells = [cell.strip() for cell in row]
             if any(cells):
-                yield reader.line_num, cells
+                yield line, cells
+            line = reader.line_num + 1
     except csv.Error as error:
-        raise RollError(reader.line_num, str(error)) from error
+        raise RollError(line, LINE_BREAK if reader.line_num > line else str(error)) from error
 
 
 def percent(part, whole):

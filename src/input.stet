@@ -44,6 +44,10 @@ fn plain_char(c: Char) -> Char? {
 // Passes each row of a CSV file to `handle`, with its line number.
 pub fn each_row<T: csv.Csv + Owned>(text: Str, handle: fn(T, Int) fails BadLine) {
   {
+    // This sees each row first, before it's trimmed, skipped or refused for its number of cells.
+    var ahead = csv.reader(text, ',')
+    _ = next_on_one_line(edit ahead)
+
     var reader = csv.named_reader(text, ',')
     reader.rename_columns(name => name.trim())
     for column in csv.column_names<T>() {
@@ -52,7 +56,7 @@ pub fn each_row<T: csv.Csv + Owned>(text: Str, handle: fn(T, Int) fails BadLine)
       }
     }
 
-    while reader.next() {
+    while next_on_one_line(edit ahead) and reader.next() {
       if reader.row.all(cell => cell.is_blank()) { continue }
       handle(reader.decode<T>(csv.RecordOptions { trim_cells: true }), reader.line)
     }
@@ -66,4 +70,25 @@ pub fn each_row<T: csv.Csv + Owned>(text: Str, handle: fn(T, Int) fails BadLine)
       BadLine(error) => error
     }
   }
+}
+
+// Reads a row, if there's one left. CSV allows line breaks between quotes, but then two stray
+// quotes would hide the rows between them in one cell.
+fn next_on_one_line(edit reader: csv.Reader) -> Bool {
+  has_line_break = {
+    if not reader.next() { return false }
+    reader.row.any(cell => cell.has('\n') or cell.has('\r'))
+  } catch error {
+    if error.line == reader.line { fail error }
+    true  // The row ran past its first line before it went wrong.
+  }
+
+  if has_line_break {
+    fail BadLine {
+      line: reader.line,
+      reason: "a cell holds a line break, so look for a stray quote",
+    }
+  }
+
+  true
 }

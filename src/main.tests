@@ -97,11 +97,14 @@ test "a roll that spells a unit or a building in two ways is refused" with scena
   })
 }
 
-test "a cell can't add a line to an error, or hide the rest of it" with scenarios {
+test "a file can't add a line to an error, or hide the rest of it" with scenarios {
   with_sample(() => {
-    amend("m/ballots.csv", "1,E2", "1,\"E\n\u{1b}[8m2\"")
-    expect run_count().stderr
-      == "condo-votes: m/ballots.csv: line 4: unit E\\x0a\\x1b[8m2 isn't on the roll\n"
+    amend("m/ballots.csv", "1,E2", "1,\"E\u{1b}[8m2\"")
+    expect run_count() == stopped(`m/ballots.csv: line 4: unit E\x1b[8m2 isn't on the roll`)
+
+    amend("m/agenda.json", "removal", `re\n\u001b[8mmoval`)
+    expect run_count()
+      == stopped(`m/agenda.json: motion 5: the bylaws have no kind named re\x0a\x1b[8mmoval`)
   })
 }
 
