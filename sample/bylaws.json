@@ -1,4 +1,6 @@
 {
+  "buildings": ["East", "West"],
+  "total_shares": "100",
   "quorum": [{"count": "shares", "needs": "more than 50%"}],
   "abstentions_count_for_quorum": true,
   "joint_owners": "unanimous",

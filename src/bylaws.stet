@@ -1,6 +1,7 @@
 // The voting rules that an association supplies, as a JSON file.
 import json { Json }
-import ./threshold { Threshold }
+import ./roll { Roll, Share, read_share }
+import ./threshold { Threshold, weight_text }
 
 pub data Bylaws {
   quorum: List<QuorumRule> where not it.is_empty(), "needs at least one rule",
@@ -8,6 +9,10 @@ pub data Bylaws {
   joint_owners: JointRule,
   proxies: ProxyRules,
   kinds: Map<Text, ApprovalRules>,  // What each kind of motion needs.
+
+  // The roll has to agree with these, if they're given.
+  buildings: BuildingNames? = none,
+  total_shares: TotalShares? = none,
 }
 
 Bylaws is Json
@@ -42,5 +47,31 @@ pub data ProxyRules {
   max_per_holder: Size? = none,
 }
 
+pub type BuildingNames = List<Text>
+  where not it.is_empty(), "needs at least one building",
+    Set.of(it).size == it.size, "names a building twice"
+
+// This is in quotes in JSON, where a bare Share would be a number.
+pub data TotalShares { amount: Share }
+
+pub TotalShares is Shown {
+  fn text(self) -> Text { weight_text(@amount) }
+}
+
+pub TotalShares is FromText {
+  misfit = `must be above 0, in quotes and in at most 9 decimal places, as in "100"`
+
+  fn read(text: Str) -> TotalShares? { TotalShares { amount: try read_share(text) } }
+}
+
 // An unknown field is refused, since skipping a misspelled one would drop a rule unnoticed.
 pub fn read_bylaws(text: Str) -> Bylaws { json.decode_strict<Bylaws>(text) }
+
+// The roll has exactly the buildings and the total that the bylaws give.
+pub spec fn Bylaws.agree_with(self, roll: Roll) -> Bool {
+  (if @buildings is some(listed) {
+    (every _, unit in roll { listed.has(unit.building) }) and every name in listed {
+      any _, unit in roll { unit.building == name }
+    }
+  }) and (if @total_shares is some(total) { roll.values().sum(unit => unit.share) == total.amount })
+}

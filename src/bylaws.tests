@@ -32,3 +32,26 @@ test "a kind can't be defined twice" {
   again = `"kinds": {"amendment": [{"count": "units", "needs": "at least 1/3", "of": "cast"}], `
   expect read_bylaws(sample.replace(`"kinds": {`, again)) fails json.Error { .. }
 }
+
+fn with_field(name: Str, value: Str) -> Bylaws {
+  read_bylaws(sample.replace(`"quorum"`, "\"{name}\": {value}, \"quorum\""))
+}
+
+test "the total of the shares keeps every digit" {
+  expect with_field("total_shares", `"123456789.123456789"`).total_shares
+    == TotalShares { amount: 123456789.123456789 }
+}
+
+test "a bad list of buildings or a bad total is refused" {
+  (path, value) = each(
+    ("buildings", "[]"),
+    ("buildings", `["East", "West", "East"]`),
+    ("total_shares", "100"),
+    ("total_shares", `""`),
+    ("total_shares", `"0"`),
+    ("total_shares", `"-100"`),
+    ("total_shares", `"100%"`),
+    ("total_shares", `"100.0000000001"`),
+  )
+  expect with_field(path, value) fails json.Error { path, .. }
+}

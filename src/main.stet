@@ -29,6 +29,9 @@ claim before report.write(records, findings) {
   }
 }
 
+// No report is printed from a roll that disagrees with the bylaws' buildings or total.
+claim before report.write(records, _) { records.bylaws.agree_with(records.roll) }
+
 type Failure { message: Text }
 
 // Puts a file's name in front of whatever `step` finds wrong with it.

@@ -89,7 +89,7 @@ fn read_unit(row: RollRow, edit people: People) -> Unit {
   Unit { building: row.building, share, owners }
 }
 
-fn read_share(text: Str) -> Share? { Share.of(try Weight.read(text)) }
+pub fn read_share(text: Str) -> Share? { Share.of(try Weight.read(text)) }
 
 // Each building once, in the roll's order.
 pub fn buildings(roll: Roll) -> List<Text> {
