@@ -1,8 +1,7 @@
 # Notes
 
 ## Open questions
-SPEC.md is a brief, so these were decided without the owner.
-- **Should the bylaws list the buildings and the total of the shares?** Nothing checks the roll against them. So "Wset" for "West" makes another building, and "E 5" beside "E5" another unit.
+None.
 
 ## Rules that must always hold
 1. Each unit counts at most once on a motion.
@@ -13,6 +12,7 @@ SPEC.md is a brief, so these were decided without the owner.
 6. The older count never decides a motion, and wherever its outcome differs, the report says why.
 7. No report counts a stand-in's ballot for a unit that also has a stranger's ballot on that motion.
 8. No row of a CSV file is lost inside another.
+9. No report is printed from a roll that disagrees with the buildings or the total that the bylaws give.
 
 ## Other rules
 - The older count keeps its four mistakes. It rounds to a tenth of a percent, treats abstentions one way whatever the bylaws say, takes any proxy on file even when the owner voted too, and lets the first joint owner's ballot stand for the unit.
@@ -24,6 +24,7 @@ SPEC.md is a brief, so these were decided without the owner.
 - Shares are above 0, have at most 9 decimal places and total at most four billion. Any other roll is refused, and never rounded.
 - Names match whatever their case, spacing, invisible characters and style of hyphen or apostrophe. Accents count, but the dot on an i doesn't.
 - The ids of units, buildings and motions match exactly. A roll is refused if two of its units, or two of its buildings, would match as names do.
+- A mistake within the roll, such as "west" beside "West", is reported before any disagreement with the bylaws.
 - A CSV cell with a space outside its quotes is refused.
 - A ballot from someone with no right to cast it is set aside and listed, unless rule 7 stops the count.
 - An unknown unit, motion, kind, building or JSON field stops the count, and so does a second ballot from one person for the same unit and motion.

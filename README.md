@@ -44,6 +44,10 @@ No CSV cell may hold a line break, even in the header or a column that isn't use
 | `joint_owners` | `unanimous`, `majority` or `first_named` (on the roll), among the owners who cast a ballot |
 | `proxies` | `signed_by` (`any_owner` or `all_owners`), `held_by` (`anyone` or `owners`), and optionally `valid_days` and `max_per_holder` |
 | `kinds` | For each kind of motion, rules that must all be met. Each has `count`, `needs` and `of`, which is `cast` (yes and no), `present` (abstentions too) or `roll` (absent units too). With `"in_each_building": true`, each affected building has to meet it separately. |
+| `buildings` | Optional. Exactly the roll's buildings, each once, in any order and spelled exactly as there, such as `["East", "West"]`. |
+| `total_shares` | Optional. Exactly what the roll's shares add up to, in quotes and written as a share is, such as `"100"`. |
+
+The count stops if the roll disagrees with `buildings` or `total_shares`. **Without them, these slips go unnoticed:** "Wset" for "West" makes another building, and "E 5" beside "E5" another unit.
 
 **The meeting** is a folder with three files.
 - agenda.json has the `date` and the `motions`. Each has an `id`, a `title`, a `kind`, and optionally the `buildings` that it affects, which are otherwise all of them.
@@ -68,6 +72,7 @@ The proofs start from the roll, bylaws, agenda, proxies and ballots as they were
 
 Some steps on either side of the count are proved too.
 - In a roll that's accepted, each row that Python read is one unit, with that row's building and share. No two units or buildings differ only in ways that are ignored in names, such as case. Which ways those are is only tested.
+- No report is printed from a roll that disagrees with the buildings or the total that the bylaws give, and that check stops no roll that agrees.
 - In an agenda that's accepted, each item is one motion, with its kind's rules and the buildings that it affects.
 - A count succeeds only if its whole report was printed.
 
@@ -81,6 +86,6 @@ The program stops with no report if either of these is false.
 - Wording the report, which includes each margin's digits and which column an outcome goes in.
 - The Python code, and what a motion turns on.
 - Which ballots are listed as set aside, and the reason given for each.
-- Which stranger's ballot an error names.
+- Which stranger's ballot, or which disagreement between the roll and the bylaws, an error names.
 
 test/model.py tests these together. It compares both counts' outcomes and figures, what each motion turns on, the ballots set aside and those that stop the count with an independent model, on random meetings of up to 20,000 units. test/growth.py checks that the time grows in step with the numbers of buildings, motions and proxies.

@@ -54,6 +54,7 @@ fn records_of(units: [DrawnUnit], drawn: DrawnBylaws) -> Records {
       building,
       share: shares[entry.share],
       owners: entry.owners.map(owner => "{owner}"),
+      line: 0,
     }
 
     for voter, choice in entry.ballots {

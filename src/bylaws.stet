@@ -1,7 +1,7 @@
 // The voting rules that an association supplies, as a JSON file.
 import json { Json }
-import ./roll { Roll, Share, read_share }
-import ./threshold { Threshold, weight_text }
+import ./roll { Roll, Share, buildings, read_share, total_shares }
+import ./threshold { Threshold, Weight, weight_text }
 
 pub data Bylaws {
   quorum: List<QuorumRule> where not it.is_empty(), "needs at least one rule",
@@ -66,6 +66,31 @@ pub TotalShares is FromText {
 
 // An unknown field is refused, since skipping a misspelled one would drop a rule unnoticed.
 pub fn read_bylaws(text: Str) -> Bylaws { json.decode_strict<Bylaws>(text) }
+
+pub type Mismatch =
+  | unlisted_building(name: Text, line: Int)
+  | empty_building(name: Text)
+  | total(on_roll: Weight, in_bylaws: Weight)
+
+// The first way in which the roll disagrees with the bylaws.
+pub fn Bylaws.mismatch(self, roll: Roll) -> Mismatch? {
+  claim (result is none) == @agree_with(roll)
+
+  if @buildings is some(names) {
+    (listed, on_roll) = (Set.of(names), Set.of(buildings(roll)))
+    for _, unit in roll {
+      if not listed.has(unit.building) { return :unlisted_building(unit.building, unit.line) }
+    }
+
+    if names.first_where(name => not on_roll.has(name)) is some(name) {
+      return :empty_building(name)
+    }
+  }
+
+  given = try @total_shares?.amount
+  found = total_shares(roll)
+  if found == given { none } else { :total(on_roll: found, in_bylaws: given) }
+}
 
 // The roll has exactly the buildings and the total that the bylaws give.
 pub spec fn Bylaws.agree_with(self, roll: Roll) -> Bool {

@@ -21,7 +21,7 @@ fn compare(
   date = Date.of(2027, 3, 31) else panic("that's a date")
   var units = Roll()
   for at, share in shares {
-    units["{at + 1}"] = Unit { building: "East", share, owners: ["Ann", "Al"] }
+    units["{at + 1}"] = Unit { building: "East", share, owners: ["Ann", "Al"], line: 0 }
   }
 
   ballots = cast.split(',').map(ballot => {

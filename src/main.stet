@@ -4,12 +4,13 @@ import io
 import json
 import system
 import ./audit { Records }
-import ./bylaws { read_bylaws }
+import ./bylaws { Mismatch, read_bylaws }
 import ./input { BadLine, People }
 import ./meeting { BadMotion, read_agenda }
 import ./proxies { read_proxies }
 import ./report
 import ./roll { read_roll }
+import ./threshold { weight_text }
 
 // Counts a meeting's votes exactly, and compares the outcomes with the older count's.
 data Options {
@@ -60,10 +61,25 @@ fn load_records(options: Options) -> Records {
   folder = options.meeting.path()
   units = load(options.roll.path(), text => read_roll(text, edit people))
   rules = load(options.bylaws.path(), text => read_bylaws(text))
+  if rules.mismatch(units) is some(mismatch) {
+    fail Failure { message: mismatch_text(mismatch, options.roll.path(), options.bylaws.path()) }
+  }
+
   on_file = load("{folder}/proxies.csv", text => read_proxies(text, units, edit people))
   var held = load("{folder}/agenda.json", text => read_agenda(text, units, rules))
   load(options.ballots(), text => held.read_ballots(text, units, edit people))
   Records { roll: units, bylaws: rules, meeting: held, proxies: on_file }
+}
+
+// This names both files, since the slip could be in either.
+fn mismatch_text(mismatch: Mismatch, roll_file: Path, bylaws_file: Path) -> Text {
+  match mismatch {
+    :unlisted_building(name, line) =>
+      "{roll_file}: line {line}: building {name} isn't listed in {bylaws_file}"
+    :empty_building(name) => "{roll_file}: building {name} has no unit, but {bylaws_file} lists it"
+    :total(on_roll, in_bylaws) => "{roll_file}: the shares add up to {weight_text(on_roll)}, "
+      + "but {bylaws_file} gives a total of {weight_text(in_bylaws)}"
+  }
 }
 
 fn run(options: Options) {

@@ -233,3 +233,27 @@ test "a slip on the roll doesn't change the ownership" with scenarios {
     expect run_count() == stopped("roll.csv: {message}")
   })
 }
+
+test "the roll has to match the bylaws exactly, and its buildings come first" with scenarios {
+  (buildings, message) = each(
+    (`["East", "North"]`, "line 7: building West isn't listed in bylaws.json"),
+    (`["west", "east"]`, "line 2: building East isn't listed in bylaws.json"),
+    (`["East", "North", "West"]`, "building North has no unit, but bylaws.json lists it"),
+    (`["East", "West"]`, "the shares add up to 99.999, but bylaws.json gives a total of 100"),
+  )
+  with_sample(() => {
+    amend("roll.csv", "9.45", "9.449")
+    amend("bylaws.json", `["East", "West"]`, buildings)
+    expect run_count() == stopped("roll.csv: {message}")
+  })
+}
+
+test "buildings and a total that agree, or aren't given, don't change the report" with scenarios {
+  buildings = each("", `"buildings": ["West", "East"],`)
+  total = each("", `"total_shares": "100.00",`)
+  with_sample(() => {
+    amend("bylaws.json", `"buildings": ["East", "West"],`, buildings)
+    amend("bylaws.json", `"total_shares": "100",`, total)
+    expect run_count() == CommandResult { stdout: sample_report }
+  })
+}

@@ -5,12 +5,13 @@ import ./audit { Finding, Objection, Records }
 import ./bylaws { Measure }
 import ./count { Check, Requirement }
 import ./legacy { Reading }
+import ./roll { total_shares }
 import ./tally { Tally }
 import ./threshold { weight_text }
 
 pub fn write(records: Records, findings: [Finding]) -> Text {
   units = records.roll.size.with_noun("unit", "units")
-  shares = weight_text(records.roll.values().sum(unit => unit.share))
+  shares = weight_text(total_shares(records.roll))
   heading = "Meeting of {records.meeting.date}: {units}, with shares that total {shares}\n"
   summary = columns(
     ["Motion", "Title", "Exact count", "Older count", "Turns on"],

@@ -9,7 +9,7 @@ const max_total: Weight = 4_000_000_000
 pub type Share = Weight where it > 0
 
 // Joint owners are in the roll's order.
-pub data Unit { building: Text, share: Share, owners: List<Text> }
+pub data Unit { building: Text, share: Share, owners: List<Text>, line: Int }
 
 // The units by their ids.
 pub type Roll = Map<Text, Unit>
@@ -86,7 +86,7 @@ fn read_unit(row: RollRow, edit people: People) -> Unit {
   for name in row.owners { owners.push_unique(people.identify(name, line)) }
   if owners.is_empty() { fail BadLine { line, reason: "unit {row.id} has no owner" } }
 
-  Unit { building: row.building, share, owners }
+  Unit { building: row.building, share, owners, line }
 }
 
 pub fn read_share(text: Str) -> Share? { Share.of(try Weight.read(text)) }
@@ -99,6 +99,8 @@ pub fn buildings(roll: Roll) -> List<Text> {
 
   Set.of(roll.map((_, unit) => unit.building)).keys()
 }
+
+pub fn total_shares(roll: Roll) -> Weight { roll.values().sum(unit => unit.share) }
 
 spec fn is_listed(row: RollRow, roll: Roll) -> Bool {
   unit = roll.get(row.id) else return false

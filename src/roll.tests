@@ -8,7 +8,8 @@ fn roll_of(rows: Str) -> Roll {
 
 test "a share keeps every digit" {
   roll = roll_of("1,East,123456789.123456789,Ann; Al\n2,West,1,Bo\n3,East,1,Cy")
-  expect roll["1"] == Unit { building: "East", share: 123456789.123456789, owners: ["Ann", "Al"] }
+  expect roll["1"]
+    == Unit { building: "East", share: 123456789.123456789, owners: ["Ann", "Al"], line: 2 }
   expect buildings(roll) == ["East", "West"]
 }
 

@@ -32,7 +32,9 @@ def write_meeting(units, buildings=1, named=0, motions=1, proxies=0):
     ballots = [f"{m},{u},Owner {u},yes" for m in range(motions) for u in range(units)]
     ballots += [f"0,{p % units},Holder {p},no" for p in range(proxies)]
     on_file = [f"{p % units},Holder {p},Owner {p % units},2027-03-01," for p in range(proxies)]
+    ownership = {"buildings": [f"B{b}" for b in range(buildings)], "total_shares": str(1.25 * units)}
 
+    Path("bylaws.json").write_text(json.dumps(json.loads(BYLAWS.read_text()) | ownership))
     Path("agenda.json").write_text(json.dumps({"date": "2027-03-31", "motions": agenda}))
     write_csv("roll.csv", "unit,building,share,owners", roll)
     write_csv("ballots.csv", "motion,unit,voter,choice", ballots)
@@ -42,7 +44,7 @@ def write_meeting(units, buildings=1, named=0, motions=1, proxies=0):
 def seconds_for(shape):
     write_meeting(**shape)
     start = time.monotonic()
-    report = subprocess.check_output([os.environ["PROGRAM"], "roll.csv", BYLAWS, "."])
+    report = subprocess.check_output([os.environ["PROGRAM"], "roll.csv", "bylaws.json", "."])
     assert b"Motion 0, T (alteration): passes" in report
     return time.monotonic() - start
 
