@@ -1,7 +1,7 @@
 # Notes
 
 ## Open questions
-None.
+- **Should an owner's ballot under the wrong unit stop the count?** It doesn't, unless that unit's vote is a stand-in's. With W3 typed for W2 on Iris Novak's no, it's set aside and listed as a stranger's, her stand-in's yes counts, and the sample's motion 3 passes.
 
 ## Rules that must always hold
 1. Each unit counts at most once on a motion.
