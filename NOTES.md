@@ -1,11 +1,11 @@
 # Notes
 
 ## Open questions
-- **Should an owner's ballot under the wrong unit stop the count?** It doesn't, unless that unit's vote is a stand-in's. With W3 typed for W2 on Iris Novak's no, it's set aside and listed as a stranger's, her stand-in's yes counts, and the sample's motion 3 passes.
+None.
 
 ## Rules that must always hold
 1. Each unit counts at most once on a motion.
-2. An owner's own ballot overrides a proxy, and is the unit's vote unless a joint owner disagrees.
+2. An owner's own ballot overrides a proxy, and is the unit's vote unless a joint owner disagrees or the unit's vote is suspended.
 3. Nobody votes for a unit except its owners and the stand-in whom they authorized.
 4. Nothing is rounded. Exactly two thirds meets "at least two thirds" and fails "more than two thirds", and the margin shown is the exact one.
 5. No motion passes without a quorum, or without every approval that the bylaws ask for.
@@ -13,13 +13,16 @@
 7. No report counts a stand-in's ballot for a unit that also has a stranger's ballot on that motion.
 8. No row of a CSV file is lost inside another.
 9. No report is printed from a roll that disagrees with the buildings or the total that the bylaws give.
+10. On a motion that isn't exempt, no ballot for a suspended unit changes an exact figure or the exact outcome.
+11. No unit loses its vote unless its overdue charges exceed the bylaws' amount, and none loses it on an exempt motion.
+12. Yes, no, abstain, absent and suspended add up to the whole roll, by shares and by units.
 
 ## Other rules
-- The older count keeps its four mistakes. It rounds to a tenth of a percent, treats abstentions one way whatever the bylaws say, takes any proxy on file even when the owner voted too, and lets the first joint owner's ballot stand for the unit.
+- The older count keeps its five mistakes. It rounds to a tenth of a percent, treats abstentions one way whatever the bylaws say, takes any proxy on file even when the owner voted too, lets the first joint owner's ballot stand for the unit, and counts as though nobody owed anything. Only that last mistake gives a suspended unit a vote, or puts it back in a total.
 - Joint owners who can't settle on a vote abstain. Their share isn't divided, and their proxy is still overridden.
 - Quorum is taken on each motion, from the ballots. So someone who attends and doesn't vote has to be recorded as abstaining.
 - A building needs no quorum of its own. Bylaws can get that effect by measuring its approval against its whole roll.
-- A threshold is never met by no votes at all, so a motion fails if everyone abstains, or if nobody votes in a building whose approval it needs.
+- A threshold is never met by no votes at all, so a motion fails if everyone abstains, or if nobody votes in a building whose approval it needs, even one whose units are all suspended.
 - A percentage in the bylaws is taken literally: 66.7% is not 2/3. A threshold of 0, above 100% or of "more than 100%" is refused, as are bylaws with no quorum rule.
 - Shares are above 0, have at most 9 decimal places and total at most four billion. Any other roll is refused, and never rounded.
 - Names match whatever their case, spacing, invisible characters and style of hyphen or apostrophe. Accents count, but the dot on an i doesn't.
@@ -31,5 +34,5 @@
 - A unit's latest properly signed proxy replaces its earlier ones, and revoking it doesn't revive them. Of two signed on one day, the one further down the file is the later.
 - A proxy is good from the day it's signed through `valid_days` days later. One that's revoked on the day of the meeting doesn't count.
 - If several of one holder's proxies for a unit were refused, one reason is shown, which is that of the one signed last.
-- A holder who is over the limit keeps the earliest proxies. One that an owner overrides still counts toward the limit.
+- A holder who is over the limit keeps the earliest proxies. One that an owner overrides, or that's for a suspended unit, still counts toward the limit.
 - The older count is given the same checked records as the exact one, so the spelling of a name never makes them differ.

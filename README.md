@@ -58,6 +58,8 @@ A *stranger* to a unit neither owns it nor holds any proxy filed for it, good or
 
 Anywhere else, a stranger's ballot is set aside and listed. **A misspelled owner's ballot is lost there, so the tellers must read the list.**
 
+**So is an owner's ballot that's typed under the wrong unit,** where it's a stranger's. With W3 for W2 on Iris Novak's no, her ballot is set aside and listed, her stand-in's yes counts, and the sample's motion 3 passes.
+
 ## What's proved
 The proofs start from the roll, bylaws, agenda, proxies and ballots as they were read, and end at the findings from which the report is worded. They say what's true of a count that finishes, and not that it will.
 - Each motion on the agenda is counted once, from its own ballots and this meeting's stand-ins. Nothing that the older count answers can change a unit's vote, an exact margin or the exact outcome.
