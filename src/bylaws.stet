@@ -1,5 +1,6 @@
 // The voting rules that an association supplies, as a JSON file.
 import json { Json }
+import ./arrears { Amount, read_amount }
 import ./roll { Roll, Share, buildings, read_share, total_shares }
 import ./threshold { Threshold, Weight, weight_text }
 
@@ -9,6 +10,7 @@ pub data Bylaws {
   joint_owners: JointRule,
   proxies: ProxyRules,
   kinds: Map<Text, ApprovalRules>,  // What each kind of motion needs.
+  arrears: ArrearsRule? = none,
 
   // The roll has to agree with these, if they're given.
   buildings: BuildingNames? = none,
@@ -47,6 +49,28 @@ pub data ProxyRules {
   max_per_holder: Size? = none,
 }
 
+// When a unit that's behind on its charges loses its vote.
+pub data ArrearsRule {
+  days_late: Size,
+  more_than: Allowance,
+  reduce_quorum: Bool,    // Whether suspended units leave a quorum's total.
+  reduce_approval: Bool,  // And that of an approval that's measured against the roll.
+  exempt_kinds: List<Text> = [],
+}
+
+// The most that a unit may have overdue and still vote. It's in quotes in JSON.
+pub data Allowance { amount: Amount }
+
+pub Allowance is Shown {
+  fn text(self) -> Text { @amount.text() }
+}
+
+pub Allowance is FromText {
+  misfit = `must be from 0 to below a billion, in quotes and in at most 2 decimal places`
+
+  fn read(text: Str) -> Allowance? { Allowance { amount: try read_amount(text) } }
+}
+
 pub type BuildingNames = List<Text>
   where not it.is_empty(), "needs at least one building",
     Set.of(it).size == it.size, "names a building twice"
@@ -65,7 +89,18 @@ pub TotalShares is FromText {
 }
 
 // An unknown field is refused, since skipping a misspelled one would drop a rule unnoticed.
-pub fn read_bylaws(text: Str) -> Bylaws { json.decode_strict<Bylaws>(text) }
+pub fn read_bylaws(text: Str) -> Bylaws {
+  bylaws = json.decode_strict<Bylaws>(text)
+  if bylaws.arrears is some(rule)
+      and rule.exempt_kinds.first_where(kind => not bylaws.kinds.has(kind)) is some(unknown) {
+    fail json.Error {
+      path: "arrears.exempt_kinds",
+      reason: "the bylaws have no kind named {unknown}",
+    }
+  }
+
+  bylaws
+}
 
 pub type Mismatch =
   | unlisted_building(name: Text, line: Int)

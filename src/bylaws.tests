@@ -55,3 +55,38 @@ test "a bad list of buildings or a bad total is refused" {
   )
   expect with_field(path, value) fails json.Error { path, .. }
 }
+
+const arrears_rule: Text =
+  `{"days_late": 60, "more_than": "500", "reduce_quorum": true, "reduce_approval": false}`
+
+test "a rule on arrears is read, with or without exempt kinds" {
+  rule = ArrearsRule {
+    days_late: 60,
+    more_than: Allowance { amount: 500 },
+    reduce_quorum: true,
+    reduce_approval: false,
+  }
+
+  expect with_field("arrears", arrears_rule).arrears == rule
+  expect with_field(
+    "arrears",
+    arrears_rule.replace("}", `, "exempt_kinds": ["amendment"]}`),
+  ).arrears == ArrearsRule { ..rule, exempt_kinds: ["amendment"] }
+}
+
+test "a bad rule on arrears is refused, with its place" {
+  (right, wrong, path) = each(
+    ("60", "-1", "arrears.days_late"),
+    (`"500"`, "500", "arrears.more_than"),
+    ("500", "-0.01", "arrears.more_than"),
+    ("500", "500.001", "arrears.more_than"),
+    ("500", "1000000000", "arrears.more_than"),
+    (`"days_late": 60,`, "", "arrears.days_late"),
+    (`"more_than": "500",`, "", "arrears.more_than"),
+    (`"reduce_quorum": true,`, "", "arrears.reduce_quorum"),
+    (`, "reduce_approval": false`, "", "arrears.reduce_approval"),
+    ("}", `, "exempt_kinds": ["amendment", "Amendment"]}`, "arrears.exempt_kinds"),
+    ("}", `, "exempt": ["amendment"]}`, "arrears.exempt"),
+  )
+  expect with_field("arrears", arrears_rule.replace(right, wrong)) fails json.Error { path, .. }
+}
