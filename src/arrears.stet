@@ -1,6 +1,7 @@
 // The ledger of charges, and the units that lose their votes for being behind on them.
 import csv
 import time { Date }
+import ./bylaws { ArrearsRule }
 import ./input { BadLine }
 import ./roll { Roll }
 
@@ -16,6 +17,48 @@ pub fn read_amount(text: Str) -> Amount? {
 }
 
 pub data Charge { unit: Text, amount: Amount, due: Date, paid: Date? }
+
+// The suspended units, with what each has overdue.
+pub fn find_suspended(
+  ledger: [Charge],
+  rule: ArrearsRule,
+  roll: Roll,
+  meeting: Date,
+) -> Map<Text, Money> {
+  claim every unit: Text {
+    result.has(unit) == (roll.has(unit) and owes_too_much(unit, ledger, rule, meeting))
+  }
+
+  claim every unit, sum in result { sum.units == cents_overdue(unit, ledger, rule, meeting) }
+
+  var overdue = Map<Text, Money>()
+  for at, charge in ledger {
+    invariant every unit: Text {
+      (overdue.get(unit) else 0).units == cents_overdue(unit, ledger[..at], rule, meeting)
+    }
+
+    if is_overdue(charge, rule, meeting) { overdue.get_or_insert(charge.unit, 0) += charge.amount }
+  }
+
+  // The report lists them in the roll's order.
+  var suspended = Map<Text, Money>()
+  for unit, _ in roll {
+    invariant every id, sum in suspended { overdue.get(id) == sum }
+    invariant every id: Text {
+      suspended.has(id)
+        == (roll.has(id) and not _rest.has(id) and (overdue.get(id) else 0) > rule.more_than.amount)
+    }
+
+    if overdue.get(unit) is some(sum) and sum > rule.more_than.amount { suspended[unit] = sum }
+  }
+
+  suspended
+}
+
+fn is_overdue(charge: Charge, rule: ArrearsRule, meeting: Date) -> Bool {
+  if charge.paid is some(day) and day <= meeting { return false }
+  time.days_between(charge.due, meeting) >= rule.days_late
+}
 
 data ChargeRow { unit: Text, amount: Text, due: Date, paid: Date? }
 ChargeRow is csv.Csv
@@ -38,4 +81,18 @@ pub fn read_ledger(text: Str, roll: Roll) -> List<Charge> {
   })
 
   ledger
+}
+
+// The rest says what the rule on arrears means, for the claims. It uses none of the code above.
+
+pub spec fn owes_too_much(unit: Text, ledger: [Charge], rule: ArrearsRule, meeting: Date) -> Bool {
+  cents_overdue(unit, ledger, rule, meeting) > rule.more_than.amount.units
+}
+
+spec fn cents_overdue(unit: Text, ledger: [Charge], rule: ArrearsRule, meeting: Date) -> Int {
+  ledger.sum(charge => {
+    is_late = time.days_between(charge.due, meeting) >= rule.days_late
+    is_unpaid = if charge.paid is some(day) { meeting < day } else { true }
+    if charge.unit == unit and is_late and is_unpaid { charge.amount.units } else { 0 }
+  })
 }
