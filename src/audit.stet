@@ -52,7 +52,7 @@ pub fn examine(records: Records) -> List<Finding> {
   claim every finding in result {
     (finding.exact.outcome is :passed)
       == (count.has_quorum(records.bylaws, finding.votes)
-        and count.is_approved(finding.motion, finding.votes))
+        and count.is_approved(records.bylaws, finding.motion, finding.votes))
   }
 
   // Every yes and no is on a ballot for that motion and unit, from somebody entitled to cast it.

@@ -58,6 +58,23 @@ pub data ArrearsRule {
   exempt_kinds: List<Text> = [],
 }
 
+// The units that a threshold is measured against, if it's measured against the roll.
+pub type Electorate =
+  | all_units
+  | eligible_units  // Those that aren't suspended.
+
+pub fn Bylaws.quorum_electorate(self) -> Electorate {
+  claim (result is :eligible_units) == (@arrears is some(rule) and rule.reduce_quorum)
+
+  if @arrears?.reduce_quorum == true { :eligible_units } else { :all_units }
+}
+
+pub fn Bylaws.approval_electorate(self) -> Electorate {
+  claim (result is :eligible_units) == (@arrears is some(rule) and rule.reduce_approval)
+
+  if @arrears?.reduce_approval == true { :eligible_units } else { :all_units }
+}
+
 // The most that a unit may have overdue and still vote. It's in quotes in JSON.
 pub data Allowance { amount: Amount }
 

@@ -1,7 +1,7 @@
 // The exact count of a motion.
-import ./bylaws { ApprovalRule, Base, Bylaws, Measure }
+import ./bylaws { ApprovalRule, Base, Bylaws, Electorate, Measure }
 import ./meeting { Motion }
-import ./tally { Poll, Tally, power_for, total_power }
+import ./tally { Poll, Tally, power_for, power_of, total_power }
 import ./threshold { Margin, Threshold, Weight }
 import ./votes { UnitVote }
 
@@ -14,7 +14,13 @@ pub table Outcome | words: Str {
 pub type Purpose = quorum(counts_abstentions: Bool) | approval(Base)
 
 // One threshold that a motion has to meet, in one building or else in the whole association.
-pub data Requirement { purpose: Purpose, measure: Measure, threshold: Threshold, building: Text? }
+pub data Requirement {
+  purpose: Purpose,
+  measure: Measure,
+  threshold: Threshold,
+  building: Text?,
+  electorate: Electorate,
+}
 
 pub data Check { requirement: Requirement, tally: Tally }
 
@@ -30,7 +36,10 @@ pub fn Check.whole(self) -> Weight {
   match @requirement.purpose {
     :approval(:cast) => @tally.yes + @tally.no
     :approval(:present) => @tally.yes + @tally.no + @tally.abstain
-    :approval(:roll) | :quorum(_) => @tally.total
+    :approval(:roll) | :quorum(_) => match @requirement.electorate {
+      :all_units => @tally.total
+      :eligible_units => @tally.total - @tally.suspended
+    }
   }
 }
 
@@ -41,7 +50,8 @@ pub data Count { checks: List<Check>, outcome: Outcome }
 
 pub fn count_motion(bylaws: Bylaws, motion: Motion, votes: [UnitVote]) -> Count {
   claim (result.outcome is :no_quorum) == not has_quorum(bylaws, votes)
-  claim (result.outcome is :passed) == (has_quorum(bylaws, votes) and is_approved(motion, votes))
+  claim (result.outcome is :passed)
+    == (has_quorum(bylaws, votes) and is_approved(bylaws, motion, votes))
 
   // There's a check for each threshold that the motion has to meet, and for no other.
   claim result.checks.map(check => check.requirement) == requirements(bylaws, motion)
@@ -51,7 +61,7 @@ pub fn count_motion(bylaws: Bylaws, motion: Motion, votes: [UnitVote]) -> Count 
   claim (result.outcome is :passed) == every check in result.checks { check.is_met() }
 
   poll = Poll(votes)
-  checks = quorum_checks(bylaws, poll) + approval_checks(motion, poll)
+  checks = quorum_checks(bylaws, poll) + approval_checks(bylaws, motion, poll)
   Count { outcome: outcome_after(checks.filter(check => not check.is_met())), checks }
 }
 
@@ -94,34 +104,52 @@ fn quorum_checks(bylaws: Bylaws, poll: Poll) -> List<Check> {
   purpose = Purpose.quorum(bylaws.abstentions_count_for_quorum)
   bylaws.quorum.map(
     rule => check_of(
-      Requirement { purpose, measure: rule.count, threshold: rule.needs, building: none },
+      Requirement {
+        purpose,
+        measure: rule.count,
+        threshold: rule.needs,
+        building: none,
+        electorate: bylaws.quorum_electorate(),
+      },
       poll,
     )
   )
 }
 
-fn approval_checks(motion: Motion, poll: Poll) -> List<Check> {
+fn approval_checks(bylaws: Bylaws, motion: Motion, poll: Poll) -> List<Check> {
   claim every check in result { check.requirement.purpose is :approval(_) }
-  claim is_approved(motion, poll.votes) == every check in result { check.is_met() }
-  claim result.map(check => check.requirement) == approval_requirements(motion)
+  claim is_approved(bylaws, motion, poll.votes) == every check in result { check.is_met() }
+  claim result.map(check => check.requirement) == approval_requirements(bylaws, motion)
   claim every check in result { is_tally_of(check, poll.votes) }
 
-  motion.approvals.flat_map(rule => rule_checks(rule, motion.buildings, poll))
+  electorate = bylaws.approval_electorate()
+  motion.approvals.flat_map(rule => rule_checks(rule, electorate, motion.buildings, poll))
 }
 
-fn rule_checks(rule: ApprovalRule, buildings: [Text], poll: Poll) -> List<Check> {
+fn rule_checks(
+  rule: ApprovalRule,
+  electorate: Electorate,
+  buildings: [Text],
+  poll: Poll,
+) -> List<Check> {
   claim every check in result { check.requirement.purpose is :approval(_) }
-  claim is_satisfied(rule, buildings, poll.votes) == every check in result { check.is_met() }
-  claim result.map(check => check.requirement) == rule_requirements(rule, buildings)
+  claim is_satisfied(rule, electorate, buildings, poll.votes)
+    == every check in result { check.is_met() }
+  claim result.map(check => check.requirement) == rule_requirements(rule, electorate, buildings)
   claim every check in result { is_tally_of(check, poll.votes) }
 
-  if not rule.in_each_building { return [approval_check(rule, none, poll)] }
-  buildings.map(building => approval_check(rule, building, poll))
+  if not rule.in_each_building { return [approval_check(rule, electorate, none, poll)] }
+  buildings.map(building => approval_check(rule, electorate, building, poll))
 }
 
-fn approval_check(rule: ApprovalRule, building: Text?, poll: Poll) -> Check {
+fn approval_check(
+  rule: ApprovalRule,
+  electorate: Electorate,
+  building: Text?,
+  poll: Poll,
+) -> Check {
   claim result.requirement.purpose is :approval(_)
-  claim result.is_met() == approves(rule, poll.votes, building)
+  claim result.is_met() == approves(rule, electorate, poll.votes, building)
 
   check_of(
     Requirement {
@@ -129,6 +157,7 @@ fn approval_check(rule: ApprovalRule, building: Text?, poll: Poll) -> Check {
       measure: rule.count,
       threshold: rule.needs,
       building,
+      electorate,
     },
     poll,
   )
@@ -145,29 +174,55 @@ pub spec fn has_quorum(bylaws: Bylaws, votes: [UnitVote]) -> Bool {
     cast = power_for(:yes, votes, rule.count, none) + power_for(:no, votes, rule.count, none)
     abstaining = power_for(:abstain, votes, rule.count, none)
     attending = if bylaws.abstentions_count_for_quorum { cast + abstaining } else { cast }
-    reaches(rule.needs, attending, total_power(votes, rule.count, none))
+    reaches(rule.needs, attending, roll_power(bylaws.quorum_electorate(), votes, rule.count, none))
   }
 }
 
-pub spec fn is_approved(motion: Motion, votes: [UnitVote]) -> Bool {
-  every rule in motion.approvals { is_satisfied(rule, motion.buildings, votes) }
+pub spec fn is_approved(bylaws: Bylaws, motion: Motion, votes: [UnitVote]) -> Bool {
+  every rule in motion.approvals {
+    is_satisfied(rule, bylaws.approval_electorate(), motion.buildings, votes)
+  }
 }
 
-spec fn is_satisfied(rule: ApprovalRule, buildings: [Text], votes: [UnitVote]) -> Bool {
-  if not rule.in_each_building { return approves(rule, votes, none) }
-  every building in buildings { approves(rule, votes, building) }
+spec fn is_satisfied(
+  rule: ApprovalRule,
+  electorate: Electorate,
+  buildings: [Text],
+  votes: [UnitVote],
+) -> Bool {
+  if not rule.in_each_building { return approves(rule, electorate, votes, none) }
+  every building in buildings { approves(rule, electorate, votes, building) }
 }
 
-spec fn approves(rule: ApprovalRule, votes: [UnitVote], building: Text?) -> Bool {
+spec fn approves(
+  rule: ApprovalRule,
+  electorate: Electorate,
+  votes: [UnitVote],
+  building: Text?,
+) -> Bool {
   yes = power_for(:yes, votes, rule.count, building)
   cast = yes + power_for(:no, votes, rule.count, building)
   whole = match rule.of {
     :cast => cast
     :present => cast + power_for(:abstain, votes, rule.count, building)
-    :roll => total_power(votes, rule.count, building)
+    :roll => roll_power(electorate, votes, rule.count, building)
   }
 
   reaches(rule.needs, yes, whole)
+}
+
+spec fn roll_power(
+  electorate: Electorate,
+  votes: [UnitVote],
+  measure: Measure,
+  building: Text?,
+) -> Int {
+  total = total_power(votes, measure, building)
+  if electorate is :all_units {
+    total
+  } else {
+    total - power_of(:suspended, votes, measure, building)
+  }
 }
 
 spec fn reaches(needs: Threshold, part: Int, whole: Int) -> Bool {
@@ -177,7 +232,7 @@ spec fn reaches(needs: Threshold, part: Int, whole: Int) -> Bool {
 
 // The thresholds that a motion has to meet, in the order of the bylaws.
 spec fn requirements(bylaws: Bylaws, motion: Motion) -> [Requirement] {
-  quorum_requirements(bylaws) + approval_requirements(motion)
+  quorum_requirements(bylaws) + approval_requirements(bylaws, motion)
 }
 
 spec fn quorum_requirements(bylaws: Bylaws) -> [Requirement] {
@@ -187,19 +242,26 @@ spec fn quorum_requirements(bylaws: Bylaws) -> [Requirement] {
     measure: rule.count,
     threshold: rule.needs,
     building: none,
+    electorate: bylaws.quorum_electorate(),
   })
 }
 
-spec fn approval_requirements(motion: Motion) -> [Requirement] {
-  motion.approvals.flat_map(rule => rule_requirements(rule, motion.buildings))
+spec fn approval_requirements(bylaws: Bylaws, motion: Motion) -> [Requirement] {
+  electorate = bylaws.approval_electorate()
+  motion.approvals.flat_map(rule => rule_requirements(rule, electorate, motion.buildings))
 }
 
-spec fn rule_requirements(rule: ApprovalRule, buildings: [Text]) -> [Requirement] {
+spec fn rule_requirements(
+  rule: ApprovalRule,
+  electorate: Electorate,
+  buildings: [Text],
+) -> [Requirement] {
   overall = Requirement {
     purpose: :approval(rule.of),
     measure: rule.count,
     threshold: rule.needs,
     building: none,
+    electorate,
   }
 
   if not rule.in_each_building { return [overall] }
@@ -224,8 +286,11 @@ spec fn part_of(requirement: Requirement, votes: [UnitVote]) -> Int {
 
 // The voting power that it's measured against.
 spec fn whole_of(requirement: Requirement, votes: [UnitVote]) -> Int {
-  Requirement { purpose, measure, building, .. } = requirement
-  if purpose is :quorum(_) | :approval(:roll) { return total_power(votes, measure, building) }
+  Requirement { purpose, measure, building, electorate, .. } = requirement
+  if purpose is :quorum(_) | :approval(:roll) {
+    return roll_power(electorate, votes, measure, building)
+  }
+
   power_for(:yes, votes, measure, building)
     + power_for(:no, votes, measure, building)
     + (if purpose is :approval(:present) {

@@ -1,21 +1,23 @@
-import ./bylaws { ProxyRules, QuorumRule }
+import ./bylaws { Allowance, ArrearsRule, ProxyRules, QuorumRule }
 import ./votes { Vote }
 
 fn needs(text: Str) -> Threshold { Threshold.read(text) else panic("that's a threshold") }
 
-// `cast` has y, n, a (abstain) or - (absent) for each of four units. East's two have 10 and 20
-// shares, and West's have 30 and 40. The quorum is more than half of the shares.
+// `cast` has y, n, a (abstain), s (suspended) or - (absent) for each of four units. East's two have
+// 10 and 20 shares, and West's have 30 and 40. The quorum is more than half of the shares.
 fn decide(
   cast: Str,
   approvals: List<ApprovalRule>,
   buildings: List<Text> = ["East", "West"],
   abstentions_count_for_quorum: Bool = true,
+  arrears: ArrearsRule? = none,
 ) -> Outcome {
   entries = List.filled_by(4, at => {
     vote: Vote = match cast[at] {
       'y' => :by_owners(:yes)
       'n' => :by_proxy(:no)
       'a' => :by_owners(:abstain)
+      's' => :suspended
       else => :absent
     }
 
@@ -33,6 +35,7 @@ fn decide(
     joint_owners: :unanimous,
     proxies: ProxyRules { signed_by: :any_owner, held_by: :anyone },
     kinds: Map(),
+    arrears,
   }
 
   count_motion(rules, Motion { id: "", title: "", kind: "", approvals, buildings }, entries).outcome
@@ -76,3 +79,37 @@ test "a building where nobody votes hasn't approved" {
 }
 
 test "a motion can't be counted with no building to ask" { expect meeting.Buildings.of([]) is none }
+
+fn reducing(quorum: Bool, approval: Bool) -> ArrearsRule {
+  ArrearsRule {
+    days_late: 0,
+    more_than: Allowance { amount: 0 },
+    reduce_quorum: quorum,
+    reduce_approval: approval,
+  }
+}
+
+test "a suspended unit leaves a quorum's total only if the bylaws say so" {
+  rule = reducing(quorum: each(false, true), approval: each(false, true))
+  expect decide("yy-s", [majority(:shares, :cast)], arrears: rule) == :no_quorum
+  expect decide("y-ys", [majority(:shares, :cast)], arrears: rule)
+    == if rule.reduce_quorum { :passed } else { :no_quorum }
+}
+
+test "a suspended unit leaves an approval's total only if the bylaws say so" {
+  rule = reducing(quorum: each(false, true), approval: each(false, true))
+  expected: Outcome = if rule.reduce_approval { :passed } else { :failed }
+  expect decide("ynys", [majority(each(Measure.all), :roll)], arrears: rule) == expected
+  expect decide("yyys", [majority(each(Measure.all), :roll, true)], arrears: rule) == expected
+}
+
+test "a suspended unit doesn't abstain" {
+  rule = reducing(quorum: false, approval: false)
+  expect decide("ynys", [majority(:shares, :present)], arrears: rule) == :passed
+}
+
+test "a total of 0 is never enough" {
+  rule = reducing(quorum: true, approval: true)
+  expect decide("ssss", [majority(:shares, :roll)], arrears: rule) == :no_quorum
+  expect decide("yyss", [majority(:shares, :roll, true)], arrears: rule) == :failed
+}

@@ -54,8 +54,8 @@ fn section(finding: Finding) -> Text {
 }
 
 fn tally_row(finding: Finding, measure: Measure) -> List<Text> {
-  Tally { yes, no, abstain, total } = Tally.of(finding.votes, measure)
-  ["By {measure.name}"] + [yes, no, abstain, total - yes - no - abstain].map(weight_text)
+  sums = Tally.of(finding.votes, measure)
+  ["By {measure.name}"] + [sums.yes, sums.no, sums.abstain, sums.absent()].map(weight_text)
 }
 
 fn check_row(check: Check, older: Reading) -> List<Text> {

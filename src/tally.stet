@@ -1,10 +1,18 @@
 // Adds up the units' votes, by share or by unit.
 import ./bylaws { Measure }
 import ./threshold { Weight }
-import ./votes { Choice, UnitVote }
+import ./votes { Choice, UnitVote, Vote }
 
-// `total` includes the absent units.
-pub data Tally { yes: Weight = 0, no: Weight = 0, abstain: Weight = 0, total: Weight = 0 }
+// `total` includes the absent units, and the suspended ones.
+pub data Tally {
+  yes: Weight = 0,
+  no: Weight = 0,
+  abstain: Weight = 0,
+  suspended: Weight = 0,
+  total: Weight = 0,
+}
+
+pub fn Tally.absent(self) -> Weight { @total - @yes - @no - @abstain - @suspended }
 
 // A unit's voting power, in the smallest steps of a Weight. It has none in another building's vote.
 pub spec fn power(entry: UnitVote, measure: Measure, building: Text?) -> Int {
@@ -18,6 +26,10 @@ pub spec fn power_for(choice: Choice, votes: [UnitVote], measure: Measure, build
   } else {
     0
   })
+}
+
+pub spec fn power_of(vote: Vote, votes: [UnitVote], measure: Measure, building: Text?) -> Int {
+  votes.sum(entry => if entry.vote == vote { power(entry, measure, building) } else { 0 })
 }
 
 pub spec fn total_power(votes: [UnitVote], measure: Measure, building: Text?) -> Int {
@@ -41,10 +53,12 @@ pub fn Poll.tally(self, measure: Measure, building: Text?) -> Tally {
   claim result.yes.units == power_for(:yes, @votes, measure, building)
   claim result.no.units == power_for(:no, @votes, measure, building)
   claim result.abstain.units == power_for(:abstain, @votes, measure, building)
+  claim result.suspended.units == power_of(:suspended, @votes, measure, building)
   claim result.total.units == total_power(@votes, measure, building)
 
-  // There are never more votes than there is ownership.
-  claim result.yes.units + result.no.units + result.abstain.units <= result.total.units
+  // There are never more votes than there is ownership that may vote.
+  claim result.yes.units + result.no.units + result.abstain.units
+    <= result.total.units - result.suspended.units
 
   name = building else return Tally.of(@votes, measure)
   group = @by_building.get(name) else return Tally {}
@@ -55,8 +69,13 @@ pub fn Tally.of(votes: [UnitVote], measure: Measure) -> Tally {
   claim result.yes.units == power_for(:yes, votes, measure, none)
   claim result.no.units == power_for(:no, votes, measure, none)
   claim result.abstain.units == power_for(:abstain, votes, measure, none)
+  claim result.suspended.units == power_of(:suspended, votes, measure, none)
   claim result.total.units == total_power(votes, measure, none)
-  claim result.yes.units + result.no.units + result.abstain.units <= result.total.units
+  claim result.yes.units + result.no.units + result.abstain.units
+    <= result.total.units - result.suspended.units
+
+  // What's left of the total is just the absent units, so each unit is in exactly one column.
+  claim result.absent().units == power_of(:absent, votes, measure, none)
 
   var tally = Tally {}
   for entry in votes {
@@ -70,14 +89,15 @@ pub fn Tally.of(votes: [UnitVote], measure: Measure) -> Tally {
       some(:yes) => tally.yes += weight
       some(:no) => tally.no += weight
       some(:abstain) => tally.abstain += weight
-      none => {}
+      none => if entry.vote is :suspended { tally.suspended += weight }
     }
   }
 
   tally
 }
 
-// Adds a second pile of votes from the same units, so the total stays as it is.
+// Adds a second pile of votes from the same units, so the total and its suspended part stay as they
+// are.
 pub fn Tally.plus_votes(self, other: Tally) -> Tally {
   Tally { ..self, yes: @yes + other.yes, no: @no + other.no, abstain: @abstain + other.abstain }
 }

@@ -4,16 +4,16 @@ import ./roll { Roll, Share }
 
 pub type Choice = yes | no | abstain
 pub data Ballot { unit: Text, voter: Text, choice: Choice, line: Int }
-pub type Vote = absent | by_owners(Choice) | by_proxy(Choice)
+pub type Vote = absent | suspended | by_owners(Choice) | by_proxy(Choice)
 
 pub fn Vote.choice(self) -> Choice? {
   // The claims about tallies read votes through this method, so it needs claims of its own.
-  claim (result is none) == (self is :absent)
+  claim (result is none) == (self is :absent | :suspended)
   claim if result is some(choice) { self == :by_owners(choice) or self == :by_proxy(choice) }
 
   match self {
     :by_owners(choice) | :by_proxy(choice) => choice
-    :absent => none
+    :absent | :suspended => none
   }
 }
 
@@ -82,6 +82,7 @@ pub fn resolve(owners: [Text], ballots: [Ballot], holder: Str?, rule: JointRule)
     any ballot in ballots { holder == ballot.voter and ballot.choice == choice }
   }
 
+  claim result is not :suspended
   claim if result is :absent {
     every ballot in ballots { holder != ballot.voter }
   }
