@@ -1,4 +1,5 @@
 // Gathers all that the report says about each motion of a meeting.
+import ./arrears { Charge, Money }
 import ./bylaws { Bylaws }
 import ./causes { Cause, find_causes }
 import ./count { Count }
@@ -9,10 +10,27 @@ import ./proxies { Defect, StandIns, Terms }
 import ./roll { Roll }
 import ./votes { Ballot, Choice, UnitVote, Vote }
 
-pub data Records { roll: Roll, bylaws: Bylaws, meeting: Meeting, proxies: List<proxies.Proxy> }
+pub data Records {
+  roll: Roll,
+  bylaws: Bylaws,
+  meeting: Meeting,
+  proxies: List<proxies.Proxy>,
+  ledger: List<Charge> = [],
+}
+
+// The suspended units in the roll's order, with what each has overdue.
+pub fn Records.suspended(self) -> Map<Text, Money> {
+  rule = @bylaws.arrears else return Map()
+  arrears.find_suspended(@ledger, rule, @roll, @meeting.date)
+}
 
 // Why a ballot isn't its unit's vote.
-pub type Objection = owners_disagree(Choice) | owner_voted | bad_proxy(Defect) | no_proxy
+pub type Objection =
+  | suspended
+  | owners_disagree(Choice)
+  | owner_voted
+  | bad_proxy(Defect)
+  | no_proxy
 
 pub data Finding {
   motion: Motion,
@@ -36,11 +54,16 @@ pub fn examine(records: Records) -> List<Finding> {
 
   // The records alone decide the votes and the count, whatever the older count answers.
   claim every finding in result {
-    finding.votes == votes.resolve_all(
-      records.roll,
-      finding.motion.ballots,
-      proxies.find_stand_ins(records.proxies, at_meeting).holders,
-      records.bylaws.joint_owners,
+    is_after_suspensions(
+      finding.votes,
+      votes.resolve_all(
+        records.roll,
+        finding.motion.ballots,
+        proxies.find_stand_ins(records.proxies, at_meeting).holders,
+        records.bylaws.joint_owners,
+      ),
+      finding.motion.kind,
+      records,
     )
   }
 
@@ -70,27 +93,38 @@ pub fn examine(records: Records) -> List<Finding> {
 
   terms = Terms { roll: records.roll, rules: records.bylaws.proxies, meeting: records.meeting.date }
   stand_ins = proxies.find_stand_ins(records.proxies, terms)
-  records.meeting.motions.map((_, motion) => examine_motion(motion, records, stand_ins))
+  (suspended, nobody) = (Set.of(records.suspended().keys()), Set<Text>())
+  records.meeting.motions.map((_, motion) => {
+    is_exempt = records.bylaws.arrears is some(rule) and rule.exempt_kinds.has(motion.kind)
+    examine_motion(motion, records, stand_ins, if is_exempt { nobody } else { suspended })
+  })
 }
 
-fn examine_motion(motion: Motion, records: Records, stand_ins: StandIns) -> Finding {
+fn examine_motion(
+  motion: Motion,
+  records: Records,
+  stand_ins: StandIns,
+  suspended: Set<Text>,
+) -> Finding {
   claim result.motion == motion
-  claim result.votes == votes.resolve_all(
-    records.roll, motion.ballots, stand_ins.holders, records.bylaws.joint_owners,
+  claim result.votes == votes.suspend(
+    votes.resolve_all(records.roll, motion.ballots, stand_ins.holders, records.bylaws.joint_owners),
+    suspended,
   )
   claim result.exact == count.count_motion(records.bylaws, motion, result.votes)
   claim every entry in result.votes {
     votes.was_cast(entry, records.roll, motion.ballots, stand_ins.holders)
   }
 
-  resolved =
+  unsuspended =
     votes.resolve_all(records.roll, motion.ballots, stand_ins.holders, records.bylaws.joint_owners)
+  resolved = votes.suspend(unsuspended, suspended)
   exact = count.count_motion(records.bylaws, motion, resolved)
 
   on_file = records.proxies.map(proxy => (proxy.unit, proxy.holder))
   rules = exact.checks.map(check => OldRule.of(check.requirement))
   older = Legacy.count_motion(records.roll, on_file, motion.ballots, rules)
-  turns_on = find_causes(resolved, exact, older)
+  turns_on = find_causes(resolved, unsuspended, exact, older)
 
   by_unit = Map.of(resolved, entry => (entry.unit, entry.vote))
   set_aside = motion.ballots.filter_map(ballot => {
@@ -104,6 +138,7 @@ fn examine_motion(motion: Motion, records: Records, stand_ins: StandIns) -> Find
 }
 
 fn objection_to(ballot: Ballot, owners: [Text], vote: Vote, stand_ins: StandIns) -> Objection? {
+  if vote is :suspended { return :suspended }
   if owners.has(ballot.voter) {
     :by_owners(choice) = vote else panic("an owner's ballot makes the vote the owners'")
     return if choice == ballot.choice { none } else { :owners_disagree(choice) }
@@ -148,6 +183,25 @@ fn contesting_ballots(finding: Finding, records: Records) -> List<Ballot> {
       and not records.roll[ballot.unit].owners.has(ballot.voter)
       and not on_file.has((ballot.unit, ballot.voter))
   })
+}
+
+spec fn loses_its_vote(unit: Text, kind: Text, records: Records) -> Bool {
+  rule = records.bylaws.arrears else return false
+  not rule.exempt_kinds.has(kind)
+    and arrears.owes_too_much(unit, records.ledger, rule, records.meeting.date)
+}
+
+// `after` is the same as `before`, except that each unit that loses its vote is suspended.
+spec fn is_after_suspensions(
+  after: [UnitVote],
+  before: [UnitVote],
+  kind: Text,
+  records: Records,
+) -> Bool {
+  after.size == before.size and every at, entry in before {
+    vote: Vote = if loses_its_vote(entry.unit, kind, records) { :suspended } else { entry.vote }
+    after[at] == UnitVote { ..entry, vote }
+  }
 }
 
 spec fn is_entitled(ballot: Ballot, on_file: [proxies.Proxy], terms: Terms) -> Bool {

@@ -1,6 +1,9 @@
 // Generated meetings. There are few people, units and days, so that they often collide.
 import time { Date }
-import ./bylaws { ApprovalRule, Base, Holders, JointRule, Measure, ProxyRules, QuorumRule, Signers }
+import ./bylaws {
+  Allowance, ApprovalRule, ArrearsRule, Base, Holders, JointRule, Measure, ProxyRules, QuorumRule,
+  Signers,
+}
 import ./causes { recount }
 import ./proxies { Proxy }
 import ./roll { Share, Unit }
@@ -20,6 +23,7 @@ data DrawnUnit {
   owners: [Person; 2],
   proxy: DrawnProxy?,
   ballots: Map<Person, Choice>,
+  owes: Few,
 }
 
 data DrawnRule {
@@ -37,6 +41,8 @@ data DrawnBylaws {
   joint_owners: JointRule,
   signed_by: Signers,
   held_by: Holders,
+  reduce_quorum: Bool,
+  reduce_approval: Bool,
 }
 
 fn DrawnRule.needs(self) -> Threshold {
@@ -46,7 +52,7 @@ fn DrawnRule.needs(self) -> Threshold {
 fn march(day: Few) -> Date { Date.of(2027, 3, day + 1) else panic("that's a date") }
 
 fn records_of(units: [DrawnUnit], drawn: DrawnBylaws) -> Records {
-  var on_roll = Roll(), on_file = List<Proxy>(), ballots = List<Ballot>()
+  var on_roll = Roll(), on_file = List<Proxy>(), ballots = List<Ballot>(), ledger = List<Charge>()
   for at, entry in units {
     unit = "{at}"
     building = if entry.is_east { "East" } else { "West" }
@@ -59,6 +65,10 @@ fn records_of(units: [DrawnUnit], drawn: DrawnBylaws) -> Records {
 
     for voter, choice in entry.ballots {
       ballots.push(Ballot { unit, voter: "{voter}", choice, line: 0 })
+    }
+
+    if entry.owes > 0 {
+      ledger.push(Charge { unit, amount: Money(entry.owes), due: march(0), paid: none })
     }
 
     if entry.proxy is some(DrawnProxy { holder, signer, day }) {
@@ -96,24 +106,35 @@ fn records_of(units: [DrawnUnit], drawn: DrawnBylaws) -> Records {
       joint_owners: drawn.joint_owners,
       proxies: ProxyRules { signed_by: drawn.signed_by, held_by: drawn.held_by, valid_days: 1 },
       kinds: Map(),
+      arrears: ArrearsRule {
+        days_late: 0,
+        more_than: Allowance { amount: 2 },
+        reduce_quorum: drawn.reduce_quorum,
+        reduce_approval: drawn.reduce_approval,
+      },
     },
     meeting: Meeting { date: march(2), motions: Map.of_pairs([(motion.id, motion)]) },
     proxies: on_file,
+    ledger,
   }
 }
 
-test "the four mistakes are all that separates the two counts" (
+test "the five mistakes are all that separates the two counts" (
   units: [DrawnUnit; 4],
   drawn: DrawnBylaws,
 ) {
-  finding = examine(records_of(units, drawn))[0]
-  expect recount([], finding.votes, finding.exact, finding.older) == finding.exact.outcome
-  expect recount(Cause.all, finding.votes, finding.exact, finding.older) == finding.older.outcome
+  records = records_of(units, drawn)
+  finding = examine(records)[0]
+  unsuspended = examine(Records { ..records, ledger: [] })[0].votes
+  expect recount([], finding.votes, unsuspended, finding.exact, finding.older)
+    == finding.exact.outcome
+  expect recount(Cause.all, finding.votes, unsuspended, finding.exact, finding.older)
+    == finding.older.outcome
 
   // It holds for each threshold too, where one that's missed can't hide another.
   for at, check in finding.exact.checks {
     alone = Count { ..finding.exact, checks: [check] }
-    outcome = recount(Cause.all, finding.votes, alone, finding.older)
+    outcome = recount(Cause.all, finding.votes, unsuspended, alone, finding.older)
     expect (outcome is :passed) == finding.older.readings[at].is_met
   }
 }
@@ -123,4 +144,12 @@ test "the order of the ballots doesn't matter" (units: [DrawnUnit; 4], drawn: Dr
   before = examine(records)[0].exact
   records.meeting.motions[""].ballots.reverse()
   expect examine(records)[0].exact == before
+}
+
+test "the older count knows nothing of arrears" (units: [DrawnUnit; 4], drawn: DrawnBylaws) {
+  var records = records_of(units, drawn)
+  before = examine(records)[0].older
+  records.bylaws.arrears = none
+  records.ledger.clear()
+  expect examine(records)[0].older == before
 }

@@ -2,24 +2,34 @@
 import ./count { Check, Count, Outcome, Purpose, Requirement }
 import ./legacy { Legacy, OldCount }
 import ./tally { Poll }
-import ./votes { UnitVote, Vote }
+import ./votes { UnitVote, Vote, any_suspended }
 
 pub table Cause | words: Str {
   rounding      | "rounding"
   abstentions   | "abstentions"
   proxy         | "a wrongly counted proxy"
   joint_owners  | "joint owners who disagree"
+  suspended     | "suspended units"
 }
 
 // Returns each smallest mix of mistakes that's enough to give the older count's outcome. If the two
 // counts agree, it returns those that would change the outcome, and that other mistakes cancel.
-pub fn find_causes(votes: [UnitVote], exact: Count, older: OldCount) -> List<List<Cause>> {
+// `unsuspended` has the votes as they would be if nobody owed anything.
+pub fn find_causes(
+  votes: [UnitVote],
+  unsuspended: [UnitVote],
+  exact: Count,
+  older: OldCount,
+) -> List<List<Cause>> {
   agree = exact.outcome == older.outcome
+
+  // Each mistake doubles the recounts, and the last can't matter if no unit is suspended.
+  possible = Cause.all.filter(cause => cause is not :suspended or any_suspended(votes))
   var found = List<List<Cause>>()
-  for mix in all_mixes() {
+  for mix in all_mixes(possible) {
     if found.any(smaller => smaller.all(cause => mix.has(cause))) { continue }
 
-    outcome = recount(mix, votes, exact, older)
+    outcome = recount(mix, votes, unsuspended, exact, older)
     if outcome != exact.outcome and (agree or outcome == older.outcome) { found.push(mix) }
   }
 
@@ -28,17 +38,26 @@ pub fn find_causes(votes: [UnitVote], exact: Count, older: OldCount) -> List<Lis
 }
 
 // Every mix comes after those that it contains.
-fn all_mixes() -> List<List<Cause>> {
+fn all_mixes(causes: [Cause]) -> List<List<Cause>> {
   var mixes: List<List<Cause>> = [[]]
-  for cause in Cause.all { mixes.append(mixes.map(mix => mix + [cause])) }
+  for cause in causes { mixes.append(mixes.map(mix => mix + [cause])) }
   mixes
 }
 
 // The outcome of a count that makes just these mistakes.
-pub fn recount(mistakes: [Cause], votes: [UnitVote], exact: Count, older: OldCount) -> Outcome {
+pub fn recount(
+  mistakes: [Cause],
+  votes: [UnitVote],
+  unsuspended: [UnitVote],
+  exact: Count,
+  older: OldCount,
+) -> Outcome {
+  entries = if mistakes.has(:suspended) { unsuspended } else { votes }
+
   // The older count keeps two piles of ballots, and a unit may be in both.
-  in_person = votes.map(entry => UnitVote { ..entry, vote: vote_in_person(entry, mistakes, older) })
-  by_proxy = votes.map(entry => UnitVote { ..entry, vote: vote_by_proxy(entry, mistakes, older) })
+  in_person =
+    entries.map(entry => UnitVote { ..entry, vote: vote_in_person(entry, mistakes, older) })
+  by_proxy = entries.map(entry => UnitVote { ..entry, vote: vote_by_proxy(entry, mistakes, older) })
   (owners, proxies) = (Poll(in_person), Poll(by_proxy))
 
   checks = exact.checks.map(check => {
@@ -53,6 +72,7 @@ pub fn recount(mistakes: [Cause], votes: [UnitVote], exact: Count, older: OldCou
 }
 
 fn vote_in_person(entry: UnitVote, mistakes: [Cause], older: OldCount) -> Vote {
+  if entry.vote is :suspended { return :suspended }
   if mistakes.has(:joint_owners) {
     return :by_owners(older.in_person.get(entry.unit) else return :absent)
   }
@@ -61,6 +81,7 @@ fn vote_in_person(entry: UnitVote, mistakes: [Cause], older: OldCount) -> Vote {
 }
 
 fn vote_by_proxy(entry: UnitVote, mistakes: [Cause], older: OldCount) -> Vote {
+  if entry.vote is :suspended { return :suspended }
   if mistakes.has(:proxy) {
     return :by_proxy(older.by_proxy.get(entry.unit) else return :absent)
   }

@@ -1,6 +1,7 @@
 import time { Date }
+import ./arrears { Charge }
 import ./audit { Records }
-import ./bylaws { ApprovalRule, Base, Bylaws, ProxyRules, QuorumRule }
+import ./bylaws { Allowance, ApprovalRule, ArrearsRule, Base, Bylaws, ProxyRules, QuorumRule }
 import ./meeting { Meeting, Motion }
 import ./proxies { Proxy }
 import ./report
@@ -17,6 +18,7 @@ fn compare(
   cast: Str,
   of: Base = :cast,
   abstentions_count_for_quorum: Bool = true,
+  suspended: List<Text> = [],
 ) -> Text {
   date = Date.of(2027, 3, 31) else panic("that's a date")
   var units = Roll()
@@ -46,6 +48,12 @@ fn compare(
       joint_owners: :unanimous,
       proxies: ProxyRules { signed_by: :any_owner, held_by: :anyone },
       kinds: Map(),
+      arrears: ArrearsRule {
+        days_late: 0,
+        more_than: Allowance { amount: 0 },
+        reduce_quorum: true,
+        reduce_approval: true,
+      },
     },
     meeting: Meeting { date, motions: Map.of_pairs([(motion.id, motion)]) },
     proxies: units.map((unit, _) => Proxy {
@@ -55,6 +63,7 @@ fn compare(
       signed: date,
       revoked: none,
     }),
+    ledger: suspended.map(unit => Charge { unit, amount: 1, due: date, paid: none }),
   })
 
   finding = findings[0]
@@ -101,4 +110,20 @@ test "two mistakes can cancel out" {
 
 test "the largest roll can be counted twice over" {
   expect compare([4_000_000_000], "1 Ann yes, 1 Pat no") == "passes/fails: a wrongly counted proxy"
+}
+
+test "only its own mistake gives a suspended unit a vote, whoever cast it" {
+  expect compare([60, 40], "1 {each("Ann", "Pat")} yes, 2 Ann no", suspended: ["1"])
+    == "fails/passes: suspended units"
+  expect compare([60, 40], "1 Al yes, 1 Ann no, 2 Ann no", suspended: ["1"])
+    == "fails/passes: joint owners who disagree together with suspended units"
+}
+
+test "only its own mistake puts a suspended unit back in a total" {
+  expect compare([60, 40], "2 Ann yes", suspended: ["1"]) == "passes/no quorum: suspended units"
+}
+
+test "suspended units are named after the other mistakes" {
+  expect compare([20, 30, 40], "1 Ann yes, 2 Ann yes, 2 Pat yes, 3 Ann no", suspended: ["1"])
+    == "fails/passes: a wrongly counted proxy, or suspended units"
 }

@@ -111,6 +111,7 @@ fn set_aside(finding: Finding) -> Text {
 
 fn objection_text(objection: Objection) -> Text {
   match objection {
+    :suspended => "the unit's vote is suspended"
     :owners_disagree(:abstain) => "the owners disagree, and the unit abstains"
     :owners_disagree(choice) => "the owners disagree, and the unit votes {choice.name}"
     :owner_voted => "an owner's own ballot overrides the proxy"
