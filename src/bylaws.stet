@@ -113,7 +113,7 @@ pub fn read_bylaws(text: Str) -> Bylaws {
     fail json.Error {
       path: "arrears.exempt_kinds",
       reason: "the bylaws have no kind named {unknown}",
-    }
+    }.with_logged_path("arrears.exempt_kinds")
   }
 
   bylaws

@@ -3,20 +3,21 @@ import cli
 import io
 import json
 import system
+import ./arrears { Charge, read_ledger }
 import ./audit { Records }
-import ./bylaws { Mismatch, read_bylaws }
+import ./bylaws { Bylaws, Mismatch, read_bylaws }
 import ./input { BadLine, People }
 import ./meeting { BadMotion, read_agenda }
 import ./proxies { read_proxies }
 import ./report
-import ./roll { read_roll }
+import ./roll { Roll, read_roll }
 import ./threshold { weight_text }
 
 // Counts a meeting's votes exactly, and compares the outcomes with the older count's.
 data Options {
   roll: cli.File,     // the owner roll, in CSV
   bylaws: cli.File,   // the voting rules, in JSON
-  meeting: cli.File,  // a folder with agenda.json, ballots.csv and proxies.csv
+  meeting: cli.File,  // a folder with agenda.json, ballots.csv, proxies.csv and any arrears.csv
 }
 
 Options is cli.Cli { roll as "ROLL", bylaws as "BYLAWS", meeting as "MEETING" }
@@ -68,7 +69,22 @@ fn load_records(options: Options) -> Records {
   on_file = load("{folder}/proxies.csv", text => read_proxies(text, units, edit people))
   var held = load("{folder}/agenda.json", text => read_agenda(text, units, rules))
   load(options.ballots(), text => held.read_ballots(text, units, edit people))
-  Records { roll: units, bylaws: rules, meeting: held, proxies: on_file }
+  ledger = load_ledger(options, units, rules)
+  Records { roll: units, bylaws: rules, meeting: held, proxies: on_file, ledger }
+}
+
+// A rule without a ledger, or a ledger without a rule, would let every unit vote unnoticed.
+fn load_ledger(options: Options, units: Roll, rules: Bylaws) -> List<Charge> {
+  path: Path = "{options.meeting.path()}/arrears.csv"
+  if rules.arrears is not none { return load(path, text => read_ledger(text, units)) }
+
+  if in_file(path, () => io.exists(path)) {
+    fail Failure {
+      message: "{path}: there's a ledger, but {options.bylaws.path()} has no rule on arrears",
+    }
+  }
+
+  []
 }
 
 // This names both files, since the slip could be in either.

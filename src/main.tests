@@ -28,6 +28,8 @@ fn stopped(message: Str) -> CommandResult {
   CommandResult { exit_code: 1, stderr: "condo-votes: {message}\n" }
 }
 
+fn reported(text: Str) -> CommandResult { CommandResult { stdout: "{text}\n" } }
+
 test "the sample meeting gives the sample report" with scenarios {
   with_sample(() => {
     expect run_count() == CommandResult { stdout: sample_report }
@@ -255,5 +257,132 @@ test "buildings and a total that agree, or aren't given, don't change the report
     amend("bylaws.json", `"buildings": ["East", "West"],`, buildings)
     amend("bylaws.json", `"total_shares": "100",`, total)
     expect run_count() == CommandResult { stdout: sample_report }
+  })
+}
+
+const arrears_bylaws: Text = `
+  {
+    "quorum": [{"count": "shares", "needs": "more than 1/2"}],
+    "abstentions_count_for_quorum": true,
+    "joint_owners": "unanimous",
+    "proxies": {"signed_by": "all_owners", "held_by": "anyone"},
+    "kinds": {"ordinary": [{"count": "shares", "needs": "more than 1/2", "of": "cast"}]},
+    "arrears": {"days_late": 60, "more_than": "500", "reduce_quorum": true, "reduce_approval": false}
+  }
+  `
+
+// Replaces the sample with six units and one motion. A1 and A5 are suspended.
+fn write_late_fees_meeting() {
+  write_file("bylaws.json", arrears_bylaws.replace(`"quorum"`, `"total_shares": "100", "quorum"`))
+  write_file(
+    "roll.csv",
+    """
+        unit,building,share,owners
+        A1,A,30,Ada
+        A2,A,20,Ben
+        A3,A,15,Carla
+        A4,A,12.5,Dev
+        A5,A,12.5,Elin
+        A6,A,10,Ada
+        """,
+  )
+  write_file(
+    "m/agenda.json",
+    `
+        {"date": "2026-11-18", "motions": [
+          {"id": "1", "title": "Cancel the late fees", "kind": "ordinary"}
+        ]}
+        `,
+  )
+  write_file(
+    "m/arrears.csv",
+    """
+        unit,amount,due,paid
+        A5,300,2026-07-01,2026-11-19
+        A5,300,2026-07-01,2026-11-19
+        A1,500,2026-08-01,
+        A1,0.01,2026-09-19,
+        A1,75,2026-11-01,
+        A2,499.9,2026-08-01,
+        A2,0.10,2026-09-01,
+        A3,900,2026-09-20,
+        A4,900,2026-01-01,2026-11-18
+        """,
+  )
+  write_file(
+    "m/ballots.csv",
+    """
+        motion,unit,voter,choice
+        1,A1,Ada,yes
+        1,A2,Ben,no
+        1,A3,Carla,no
+        1,A4,Dev,yes
+        1,A6,Ada,yes
+        """,
+  )
+  write_file("m/proxies.csv", "unit,holder,signed_by,signed,revoked\n")
+}
+
+test "a ledger without a rule stops the count, even if it's empty" with scenarios {
+  ledger = each("", "unit,amount,due,paid\n", "unit,amount,due,paid\nE1,800,2026-06-01,\n")
+  with_sample(() => {
+    write_file("m/arrears.csv", ledger)
+    expect run_count()
+      == stopped("m/arrears.csv: there's a ledger, but bylaws.json has no rule on arrears")
+  })
+}
+
+test "a rule without a ledger stops the count" with scenarios {
+  with_sample(() => {
+    write_small_meeting("M1,E1,Ada Okafor,yes")
+    write_file("bylaws.json", arrears_bylaws)
+    expect run_count() == stopped("m/arrears.csv: no such file or folder")
+  })
+}
+
+test "a mistake in the ledger or its rule names its file" with scenarios {
+  (file, from, to, message) = each(
+    (
+      "m/arrears.csv",
+      "A4,900",
+      "A4,10.005",
+      "line 10: expected an amount above 0 and below a billion, in at most 2 decimal places",
+    ),
+    ("m/arrears.csv", "A3", "A9", "line 9: unit A9 isn't on the roll"),
+    ("m/arrears.csv", "paid", "notes", "line 1: expected a column named paid"),
+    (
+      "bylaws.json",
+      "false}",
+      `false, "exempt_kinds": ["special levy"]}`,
+      `"arrears.exempt_kinds": the bylaws have no kind named "special levy"`,
+    ),
+  )
+  with_sample(() => {
+    write_late_fees_meeting()
+    amend(file, from, to)
+    expect run_count() == stopped("{file}: {message}")
+  })
+}
+
+test "the report is as before if nobody is suspended" with scenarios {
+  charges = each("", "A1,500,2026-08-01,")
+  with_sample(() => {
+    write_late_fees_meeting()
+    write_file("m/arrears.csv", "unit,amount,due,paid\n{charges}")
+    expect run_count() == reported("""
+      Meeting of 2026-11-18: 6 units, with shares that total 100
+
+      Motion  Title                 Exact count  Older count  Turns on
+      1       Cancel the late fees  passes       passes
+
+      Motion 1, Cancel the late fees (ordinary): passes
+                   Yes   No  Abstain  Absent
+        By shares  52.5  35  0        12.5
+        By units   3     2   0        1
+
+                  Needs                           Has           Exact margin  Older count
+        Quorum    more than 1/2 of all shares     87.5 of 100   met by 37.5   met at 87.5%
+        Approval  more than 1/2 of shares voting  52.5 of 87.5  met by 8.75   met at 60.0%
+      """)
   })
 }
