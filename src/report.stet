@@ -1,13 +1,15 @@
 // Words the findings for the board.
 import printf
 import unicode
+import ./arrears { Money }
 import ./audit { Finding, Objection, Records }
 import ./bylaws { Measure }
 import ./count { Check, Requirement }
 import ./legacy { Reading }
-import ./roll { total_shares }
+import ./roll { Roll, total_shares }
 import ./tally { Tally }
-import ./threshold { weight_text }
+import ./threshold { Weight, weight_text }
+import ./votes { any_suspended }
 
 pub fn write(records: Records, findings: [Finding]) -> Text {
   units = records.roll.size.with_noun("unit", "units")
@@ -17,7 +19,20 @@ pub fn write(records: Records, findings: [Finding]) -> Text {
     ["Motion", "Title", "Exact count", "Older count", "Turns on"],
     findings.map(summary_row),
   )
-  ([heading, summary] + findings.map(section)).join("\n")
+  var parts: List<Text> = [heading, summary]
+  suspended = records.suspended()
+  if not suspended.is_empty() { parts.push(suspended_units(suspended, records.roll)) }
+
+  (parts + findings.map(section)).join("\n")
+}
+
+fn suspended_units(overdue: Map<Text, Money>, units: Roll) -> Text {
+  var rows = List<List<Text>>()
+  for unit, sum in overdue {
+    rows.push(["Unit {unit}", weight_text(units[unit].share), sum.text()])
+  }
+
+  columns(["Suspended", "Share", "Overdue"], rows)
 }
 
 fn summary_row(finding: Finding) -> List<Text> {
@@ -39,12 +54,13 @@ pub fn causes_text(finding: Finding) -> Text {
 
 fn section(finding: Finding) -> Text {
   (motion, checks) = (finding.motion, finding.exact.checks)
-  check_rows = List.filled_by(checks.size, at => check_row(checks[at], finding.older.readings[at]))
+  has_suspended = any_suspended(finding.votes)
+  check_rows = List.filled_by(
+    checks.size,
+    at => check_row(checks[at], finding.older.readings[at], has_suspended),
+  )
   var parts: List<Text> = [
-    columns(
-      ["", "Yes", "No", "Abstain", "Absent"],
-      Measure.all.map(measure => tally_row(finding, measure)),
-    ),
+    tally_table(finding, has_suspended),
     columns(["", "Needs", "Has", "Exact margin", "Older count"], check_rows),
   ]
   if not finding.set_aside.is_empty() { parts.push(set_aside(finding)) }
@@ -53,15 +69,23 @@ fn section(finding: Finding) -> Text {
   "{printf.replace_control_chars(heading)}\n{parts.map(part => indented(part)).join("\n")}"
 }
 
-fn tally_row(finding: Finding, measure: Measure) -> List<Text> {
-  sums = Tally.of(finding.votes, measure)
-  ["By {measure.name}"] + [sums.yes, sums.no, sums.abstain, sums.absent()].map(weight_text)
+fn tally_table(finding: Finding, has_suspended: Bool) -> Text {
+  var header: List<Text> = ["", "Yes", "No", "Abstain", "Absent"]
+  if has_suspended { header.push("Suspended") }
+  columns(header, Measure.all.map(measure => tally_row(finding, measure, has_suspended)))
 }
 
-fn check_row(check: Check, older: Reading) -> List<Text> {
+fn tally_row(finding: Finding, measure: Measure, has_suspended: Bool) -> List<Text> {
+  sums = Tally.of(finding.votes, measure)
+  var figures: List<Weight> = [sums.yes, sums.no, sums.abstain, sums.absent()]
+  if has_suspended { figures.push(sums.suspended) }
+  ["By {measure.name}"] + figures.map(weight_text)
+}
+
+fn check_row(check: Check, older: Reading, has_suspended: Bool) -> List<Text> {
   [
     label(check.requirement),
-    "{check.requirement.threshold} of {base_text(check.requirement)}",
+    "{check.requirement.threshold} of {base_text(check.requirement, has_suspended)}",
     "{weight_text(check.part())} of {weight_text(check.whole())}",
     margin_text(check),
     "{verdict(older.is_met)} at {older.reached}%",
@@ -77,10 +101,11 @@ fn label(requirement: Requirement) -> Text {
   }
 }
 
-fn base_text(requirement: Requirement) -> Text {
+fn base_text(requirement: Requirement, has_suspended: Bool) -> Text {
   measure = requirement.measure.name
+  is_reduced = has_suspended and requirement.electorate is :eligible_units
   match requirement.purpose {
-    :quorum(_) | :approval(:roll) => "all {measure}"
+    :quorum(_) | :approval(:roll) => if is_reduced { "eligible {measure}" } else { "all {measure}" }
     :approval(:present) => "{measure} present"
     :approval(:cast) => "{measure} voting"
   }
