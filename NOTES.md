@@ -25,6 +25,8 @@ None.
 - A threshold is never met by no votes at all, so a motion fails if everyone abstains, or if nobody votes in a building whose approval it needs, even one whose units are all suspended.
 - A percentage in the bylaws is taken literally: 66.7% is not 2/3. A threshold of 0, above 100% or of "more than 100%" is refused, as are bylaws with no quorum rule.
 - Shares are above 0, have at most 9 decimal places and total at most four billion. Any other roll is refused, and never rounded.
+- Money that's written with a third decimal place is refused even if that's 0, since "1.500" may mean fifteen hundred.
+- Suspended units are listed even if every motion is exempt.
 - Names match whatever their case, spacing, invisible characters and style of hyphen or apostrophe. Accents count, but the dot on an i doesn't.
 - The ids of units, buildings and motions match exactly. A roll is refused if two of its units, or two of its buildings, would match as names do.
 - A mistake within the roll, such as "west" beside "West", is reported before any disagreement with the bylaws.

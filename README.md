@@ -24,7 +24,7 @@ Then, for each motion, it gives the tally, each threshold's margin in shares or 
     Approval  at least 2/3 of all shares   66.65 of 100  missed by 1/60  met at 66.7%
     Approval  more than 1/2 of all units   6 of 9        met by 1.5      met at 66.7%
 
-A motion *turns on* a mistake if making just that mistake gives the older count's outcome. Besides the three above, the older count mishandles joint owners who disagree. "A together with B" means that it takes both, and "A, or B" that either is enough. "Offset by another mistake" means that the counts agree only because mistakes cancel out.
+A motion *turns on* a mistake if making just that mistake gives the older count's outcome. Besides the three above, the older count mishandles joint owners who disagree, and knows nothing of suspended units. "A together with B" means that it takes both, and "A, or B" that either is enough. "Offset by another mistake" means that the counts agree only because mistakes cancel out.
 
 The exit code is 0 for a report, 1 if a file is wrong or the report can't be written, and 2 for a wrong command line.
 
@@ -44,12 +44,13 @@ No CSV cell may hold a line break, even in the header or a column that isn't use
 | `joint_owners` | `unanimous`, `majority` or `first_named` (on the roll), among the owners who cast a ballot |
 | `proxies` | `signed_by` (`any_owner` or `all_owners`), `held_by` (`anyone` or `owners`), and optionally `valid_days` and `max_per_holder` |
 | `kinds` | For each kind of motion, rules that must all be met. Each has `count`, `needs` and `of`, which is `cast` (yes and no), `present` (abstentions too) or `roll` (absent units too). With `"in_each_building": true`, each affected building has to meet it separately. |
+| `arrears` | Optional. When a unit loses its vote, as [below](#units-in-arrears). |
 | `buildings` | Optional. Exactly the roll's buildings, each once, in any order and spelled exactly as there, such as `["East", "West"]`. |
 | `total_shares` | Optional. Exactly what the roll's shares add up to, in quotes and written as a share is, such as `"100"`. |
 
 The count stops if the roll disagrees with `buildings` or `total_shares`. **Without them, these slips go unnoticed:** "Wset" for "West" makes another building, and "E 5" beside "E5" another unit.
 
-**The meeting** is a folder with three files.
+**The meeting** is a folder with three files, and arrears.csv too if the bylaws have a rule on arrears.
 - agenda.json has the `date` and the `motions`. Each has an `id`, a `title`, a `kind`, and optionally the `buildings` that it affects, which are otherwise all of them.
 - ballots.csv has `motion`, `unit`, `voter` and `choice` (`yes`, `no` or `abstain`).
 - proxies.csv has `unit`, `holder`, `signed_by` (names, with semicolons), and the dates `signed` and `revoked` (blank if it wasn't). With no proxies, keep just the header.
@@ -59,6 +60,43 @@ A *stranger* to a unit neither owns it nor holds any proxy filed for it, good or
 Anywhere else, a stranger's ballot is set aside and listed. **A misspelled owner's ballot is lost there, so the tellers must read the list.**
 
 **So is an owner's ballot that's typed under the wrong unit,** where it's a stranger's. With W3 for W2 on Iris Novak's no, her ballot is set aside and listed, her stand-in's yes counts, and the sample's motion 3 passes.
+
+## Units in arrears
+The bylaws may take the vote from a unit that's behind on its charges. Only `exempt_kinds` is optional.
+
+    "arrears": {"days_late": 60, "more_than": "500", "reduce_quorum": false,
+                "reduce_approval": true, "exempt_kinds": ["amendment"]}
+
+The meeting's folder then needs a ledger, arrears.csv, with `unit`, `amount`, and the dates `due` and `paid` (blank if unpaid). If nobody owes anything, keep just the header. A rule without a ledger stops the count, and so does a ledger without a rule.
+
+    unit,amount,due,paid
+    W1,1250.5,2026-06-01,
+
+Each row is one charge, even if two are identical. **Write a partly paid charge as two rows** with the same `due`: the part that was paid, with its date, and the rest, with `paid` blank. Money has at most two decimal places, and is below a billion. An amount is above 0, and `more_than` may be 0.
+
+A charge is *overdue* if it fell due at least `days_late` days before the meeting, and wasn't paid on or before the meeting's day. A unit is *suspended* if its overdue charges add up to more than `more_than`. Its owners may still vote their other units and hold proxies.
+
+A motion of an exempt kind is counted as though nobody owed anything. On any other:
+- A suspended unit has no vote, doesn't abstain, and doesn't help to make a quorum. Every ballot for it is set aside, so a stranger's doesn't stop the count.
+- With `reduce_quorum`, suspended units leave the total that a quorum is measured against. With `reduce_approval`, they leave the total of each approval that's measured against the roll, in each building too. The report calls what's left "eligible".
+
+For example:
+
+    tmp/main sample/arrears/roll.csv sample/arrears/bylaws.json sample/arrears/meeting
+
+Its [report](sample/arrears/report.txt) lists the suspended units after the summary, and gives them a column in the tally:
+
+    Motion  Title                  Exact count  Older count  Turns on
+    1       Enclose the balconies  passes       fails        suspended units
+    2       Ban short rentals      passes       passes
+
+    Suspended  Share  Overdue
+    Unit W1    25     1250.50
+
+    Motion 1, Enclose the balconies (alteration): passes
+                 Yes  No  Abstain  Absent  Suspended
+      By shares  55   10  0        10      25
+      By units   3    1   0        1       1
 
 ## What's proved
 The proofs start from the roll, bylaws, agenda, proxies and ballots as they were read, and end at the findings from which the report is worded. They say what's true of a count that finishes, and not that it will.

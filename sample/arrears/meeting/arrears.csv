@@ -1,0 +1,2 @@
+unit,amount,due,paid
+W1,1250.5,2026-06-01,

@@ -1,0 +1,1 @@
+unit,holder,signed_by,signed,revoked
