@@ -8,6 +8,7 @@ import time
 from pathlib import Path
 
 BYLAWS = Path(__file__).resolve().parent.parent / "sample" / "bylaws.json"
+ARREARS = {"days_late": 60, "more_than": "500", "reduce_quorum": True, "reduce_approval": True}
 
 # Each gives the parts of a meeting that grow with `n`.
 SHAPES = {
@@ -16,6 +17,8 @@ SHAPES = {
     "motions": lambda n: dict(units=50, motions=25 * n),
     "proxies": lambda n: dict(units=1000 * n, proxies=2000 * n),
     "proxies for one unit": lambda n: dict(units=1, proxies=2000 * n),
+    "charges": lambda n: dict(units=1000 * n, charges=5000 * n),
+    "motions and charges": lambda n: dict(units=50, motions=10 * n, charges=10_000 * n),
 }
 
 
@@ -23,7 +26,7 @@ def write_csv(name, header, rows):
     Path(name).write_text("\n".join([header, *rows]))
 
 
-def write_meeting(units, buildings=1, named=0, motions=1, proxies=0):
+def write_meeting(units, buildings=1, named=0, motions=1, proxies=0, charges=0):
     """Every motion needs each building's approval, and every owner votes for it."""
     agenda = [{"id": str(m), "title": "T", "kind": "alteration"} for m in range(motions)]
     if named:
@@ -33,8 +36,15 @@ def write_meeting(units, buildings=1, named=0, motions=1, proxies=0):
     ballots += [f"0,{p % units},Holder {p},no" for p in range(proxies)]
     on_file = [f"{p % units},Holder {p},Owner {p % units},2027-03-01," for p in range(proxies)]
     ownership = {"buildings": [f"B{b}" for b in range(buildings)], "total_shares": str(1.25 * units)}
+    bylaws = json.loads(BYLAWS.read_text()) | ownership
 
-    Path("bylaws.json").write_text(json.dumps(json.loads(BYLAWS.read_text()) | ownership))
+    Path("arrears.csv").unlink(missing_ok=True)
+    if charges:  # Every other unit is suspended.
+        bylaws["arrears"] = ARREARS
+        ledger = [f"{2 * c % units},250,2027-01-01," for c in range(charges)]
+        write_csv("arrears.csv", "unit,amount,due,paid", ledger)
+
+    Path("bylaws.json").write_text(json.dumps(bylaws))
     Path("agenda.json").write_text(json.dumps({"date": "2027-03-31", "motions": agenda}))
     write_csv("roll.csv", "unit,building,share,owners", roll)
     write_csv("ballots.csv", "motion,unit,voter,choice", ballots)

@@ -2,6 +2,7 @@
 """Checks the built program's whole report against a plain model in fractions.
 
 It runs many small random meetings, and then one with more units than any real association has.
+It does so with no rule on arrears, and again with a rule and a ledger.
 """
 
 import csv
@@ -14,6 +15,7 @@ import subprocess
 import unicodedata
 from collections import Counter, defaultdict, namedtuple
 from datetime import date, timedelta
+from decimal import Decimal
 from fractions import Fraction
 from itertools import combinations
 from pathlib import Path
@@ -25,8 +27,9 @@ CHOICES = ["yes", "no", "abstain"]
 # The older count's mistakes, in the report's words.
 ROUNDING, ABSTENTIONS = "rounding", "abstentions"
 PROXY, JOINT = "a wrongly counted proxy", "joint owners who disagree"
-MISTAKES = frozenset([ROUNDING, ABSTENTIONS, PROXY, JOINT])
-MIXES = [frozenset(mix) for size in range(5) for mix in combinations(MISTAKES, size)]
+SUSPENDED = "suspended units"
+MISTAKES = frozenset([ROUNDING, ABSTENTIONS, PROXY, JOINT, SUSPENDED])
+MIXES = [frozenset(mix) for size in range(6) for mix in combinations(MISTAKES, size)]
 
 REASONS = {
     "unsigned": "the proxy lacks an owner's signature",
@@ -41,6 +44,7 @@ REASONS = {
     "yes": "the owners disagree, and the unit votes yes",
     "no": "the owners disagree, and the unit votes no",
     "abstain": "the owners disagree, and the unit abstains",
+    "suspended": "the unit's vote is suspended",
 }
 
 # A threshold, for one building or with None for them all.
@@ -104,6 +108,49 @@ def draw_motions(rng, roll, bylaws):
         if any(rule.get("in_each_building") for rule in rules) and rng.random() < 0.5:
             motion["buildings"] = rng.choices(buildings, k=rng.randint(1, len(buildings)))
     return motions
+
+
+def draw_arrears(rng, roll, kinds):
+    """A rule and a ledger, whose dates and sums are often just on the line."""
+    pick = rng.choice
+    rule = {
+        "days_late": pick([0, 1, 60]),
+        "more_than": pick(["0", "0.3", "500"]),
+        "reduce_quorum": pick([False, True]),
+        "reduce_approval": pick([False, True]),
+        **pick([{}, {"exempt_kinds": rng.choices(list(kinds), k=pick([0, 1, 2]))}]),
+    }
+    amounts = ["0.01", "0.1", "0.20", "250", "499.9", "500", "999999999.99"]
+    due = [TODAY - timedelta(days=rule["days_late"] + n) for n in (4000, 1, 0, 0, -1, -4000)]
+    paid = [None] * 4 + [TODAY + timedelta(days=n) for n in (-1, 0, 1)]
+    ledger = []
+    for unit, *_ in roll:
+        for _ in range(pick([0, 1, 3])):
+            ledger += [(unit, pick(amounts), pick(due), pick(paid))] * pick([1, 1, 2])
+    rng.shuffle(ledger)
+    return rule, ledger
+
+
+def suspended_units(ledger, bylaws, kind=None):
+    """Their overdue sums by unit, on a motion of one kind or else at the meeting as a whole."""
+    rule = bylaws.get("arrears")
+    if not rule or kind in rule.get("exempt_kinds", []):
+        return {}
+    overdue = Counter()
+    for unit, amount, due, paid in ledger:
+        if due + timedelta(days=rule["days_late"]) <= TODAY and not (paid and paid <= TODAY):
+            overdue[unit] += Decimal(amount)
+    return {unit: owed for unit, owed in overdue.items() if owed > Decimal(rule["more_than"])}
+
+
+def suspended_table(roll, ledger, bylaws):
+    owed = suspended_units(ledger, bylaws)
+    return [[f"Unit {id}", share, f"{owed[id]:.2f}"] for id, _, share, _ in roll if id in owed]
+
+
+def is_reduced(check, bylaws):
+    field = "reduce_quorum" if check.is_quorum else "reduce_approval"
+    return "arrears" in bylaws and bylaws["arrears"][field]
 
 
 def stand_ins(roll, proxies, rules):
@@ -182,11 +229,11 @@ def counted(owners, holder, on_file, choices, joint_rule, mistakes):
 
 
 def tally(roll, votes):
-    """Maps (building or None, measure, choice or "all") to the voting power."""
+    """Maps (building or None, measure, choice, "absent", "suspended" or "all") to the voting power."""
     alike = Counter(
         (building, share, choice)
         for unit, building, share, _ in roll
-        for choice in votes[unit] + ["all"]
+        for choice in (votes[unit] or ["absent"]) + ["all"]
     )
     power = Counter()
     for (building, share, choice), units in alike.items():
@@ -208,6 +255,8 @@ def measure(check, power, bylaws, mistakes):
     yes, no, abstain, total = (
         power[check.building, check.rule["count"], choice] for choice in CHOICES + ["all"]
     )
+    if is_reduced(check, bylaws):
+        total -= power[check.building, check.rule["count"], "suspended"]
     if check.is_quorum:
         with_abstentions = bylaws["abstentions_count_for_quorum"] or ABSTENTIONS in mistakes
         part, whole = yes + no + (abstain if with_abstentions else 0), total
@@ -238,20 +287,22 @@ def turns_on(outcomes):
     return sorted(smallest), bool(smallest) and exact == older
 
 
-def check_row(check, exact, older, bylaws):
+def check_row(check, exact, older, bylaws, suspended):
     rule = check.rule
     if check.is_quorum:
         label = "Quorum" if bylaws["abstentions_count_for_quorum"] else "Quorum, less abstentions"
     else:
         label = f"Building {check.building}" if check.building else "Approval"
     base = {"cast": "{} voting", "present": "{} present", "roll": "all {}"}[rule.get("of", "roll")]
+    if suspended and is_reduced(check, bylaws):
+        base = base.replace("all", "eligible")
     needs = f"{rule['needs'].rsplit(' ', 1)[0]} {exact.needed} of {base.format(rule['count'])}"
     margin = exact.part - exact.whole * exact.needed
     has = [exact.part, exact.whole]
     return label, needs, has, (exact.is_met, margin), (older.is_met, older.reached)
 
 
-def model(roll, proxies, ballots, bylaws, motions):
+def model(roll, proxies, ballots, ledger, bylaws, motions):
     holders = stand_ins(roll, proxies, bylaws["proxies"])
     refused = defects(roll, proxies, bylaws["proxies"])
     on_file, choices = defaultdict(set), defaultdict(dict)
@@ -260,15 +311,20 @@ def model(roll, proxies, ballots, bylaws, motions):
     for motion, unit, voter, choice in ballots:
         choices[motion, unit][voter] = choice
 
-    def power_with(motion, mistakes):
+    def power_with(motion, suspended, mistakes):
         rule = bylaws["joint_owners"]
         votes = [
             counted(owners, holders.get(unit), on_file[unit], choices[motion, unit], rule, mistakes)
             for unit, _, _, owners in roll
         ]
+        if SUSPENDED not in mistakes:
+            for unit in suspended:
+                votes[unit] = ["suspended"]
         return tally(roll, votes)
 
-    def objection(motion, unit, voter, choice):
+    def objection(motion, unit, voter, choice, suspended):
+        if unit in suspended:
+            return "suspended"
         owners, cast = roll[unit][3], choices[motion, unit]
         if voter in owners:
             vote = unit_vote(owners, None, cast, bylaws["joint_owners"])
@@ -279,9 +335,11 @@ def model(roll, proxies, ballots, bylaws, motions):
 
     for motion in motions:
         checks = checks_of(roll, bylaws, motion)
-        powers = {mix: power_with(motion["id"], mix) for mix in MIXES if mix <= {PROXY, JOINT}}
+        suspended = suspended_units(ledger, bylaws, motion["kind"])
+        on_votes = {PROXY, JOINT, SUSPENDED}
+        powers = {mix: power_with(motion["id"], suspended, mix) for mix in MIXES if mix <= on_votes}
         readings = {
-            mix: [measure(check, powers[mix & {PROXY, JOINT}], bylaws, mix) for check in checks]
+            mix: [measure(check, powers[mix & on_votes], bylaws, mix) for check in checks]
             for mix in MIXES
         }
         outcomes = {mix: outcome(checks, readings[mix]) for mix in MIXES}
@@ -291,35 +349,38 @@ def model(roll, proxies, ballots, bylaws, motions):
             "outcome": outcomes[exact],
             "summary": [outcomes[exact], outcomes[MISTAKES]],
             "turns on": turns_on(outcomes),
-            "tally": [tally_row(powers[exact], count) for count in ("shares", "units")],
+            "tally": [tally_row(powers[exact], count, suspended) for count in ("shares", "units")],
             "checks": [
-                check_row(*row, bylaws) for row in zip(checks, readings[exact], readings[MISTAKES])
+                check_row(*row, bylaws, suspended)
+                for row in zip(checks, readings[exact], readings[MISTAKES])
             ],
             "set aside": [
                 [f"Unit {unit}", voter.lower(), choice, REASONS[why]]
                 for on, unit, voter, choice in ballots
-                if on == motion["id"] and (why := objection(on, unit, voter, choice))
+                if on == motion["id"] and (why := objection(on, unit, voter, choice, suspended))
             ],
         }
 
 
-def contesting(roll, proxies, ballots, bylaws):
+def contesting(roll, proxies, ballots, ledger, bylaws, motions):
     """The strangers' ballots that stop the count, by line."""
     holders = stand_ins(roll, proxies, bylaws["proxies"])
     on_file = {(unit, holder) for unit, holder, *_ in proxies}
     cast = {(motion, unit, voter) for motion, unit, voter, _ in ballots}
+    suspended = {each["id"]: suspended_units(ledger, bylaws, each["kind"]) for each in motions}
     return {
         line: (unit, voter)
         for line, (motion, unit, voter, _) in enumerate(ballots, 2)
         if (motion, unit, holders.get(unit)) in cast
         and not any((motion, unit, owner) in cast for owner in roll[unit][3])
         and (unit, voter) not in on_file
+        and unit not in suspended[motion]
     }
 
 
-def tally_row(power, count):
-    cast = [power[None, count, choice] for choice in CHOICES]
-    return [f"By {count}", *cast, power[None, count, "all"] - sum(cast)]
+def tally_row(power, count, suspended):
+    columns = CHOICES + ["absent"] + (["suspended"] if suspended else [])
+    return [f"By {count}", *(power[None, count, column] for column in columns)]
 
 
 def write_csv(name, header, rows):
@@ -348,12 +409,15 @@ def retyped(rng, roll, proxies, ballots):
     )
 
 
-def run(roll, proxies, ballots, bylaws, motions):
+def run(roll, proxies, ballots, ledger, bylaws, motions):
     Path("agenda.json").write_text(json.dumps({"date": str(TODAY), "motions": motions}))
     Path("bylaws.json").write_text(json.dumps(bylaws))
     write_csv("roll.csv", "unit building share owners", roll)
     write_csv("proxies.csv", "unit holder signed_by signed revoked", proxies)
     write_csv("ballots.csv", "motion unit voter choice", ballots)
+    Path("arrears.csv").unlink(missing_ok=True)
+    if "arrears" in bylaws:
+        write_csv("arrears.csv", "unit amount due paid", ledger)
 
     command = [os.environ["PROGRAM"], "roll.csv", "bylaws.json", "."]
     return subprocess.run(command, capture_output=True, encoding="utf-8")
@@ -391,6 +455,11 @@ def read_report(result):
         }
 
 
+def read_suspended(result):
+    table = result.stdout.split("\n\n")[2]
+    return read_table(table) if table.startswith("Suspended") else []
+
+
 def read_table(text):
     """The cells of each row below the header."""
     return [re.split("  +", line.strip()) for line in text.splitlines()[1:]]
@@ -425,31 +494,42 @@ def features(finding):
     yield from ["together"] * any(len(mix) > 1 for mix in mixes)
 
 
-def main():
+def check_meetings(sizes, has_arrears):
     seen = Counter()
-    for seed, size in enumerate([1, 3, 4, 6, 9] * 20 + [20_000]):
+    for seed, size in enumerate(sizes):
         rng = random.Random(seed)
         bylaws = draw_bylaws(rng.choice)
         roll, proxies, ballots = draw_records(rng, size, bylaws["kinds"])
         motions = draw_motions(rng, roll, bylaws)
-        if stops := contesting(roll, proxies, ballots, bylaws):
-            result = run(*retyped(rng, roll, proxies, ballots), bylaws, motions)
+        ledger = []
+        if has_arrears:
+            bylaws["arrears"], ledger = draw_arrears(rng, roll, bylaws["kinds"])
+        if stops := contesting(roll, proxies, ballots, ledger, bylaws, motions):
+            result = run(*retyped(rng, roll, proxies, ballots), ledger, bylaws, motions)
             check_stop(result, min(stops), *stops[min(stops)], roll)
             seen["stopped"] += 1
 
         # Once the tellers strike out just those ballots, there has to be a report.
         kept = [ballot for line, ballot in enumerate(ballots, 2) if line not in stops]
         records = roll, proxies, kept
-        printed = read_report(run(*retyped(rng, *records), bylaws, motions))
-        for expected, found in zip(model(*records, bylaws, motions), printed, strict=True):
+        result = run(*retyped(rng, *records), ledger, bylaws, motions)
+        printed = read_report(result)
+        for expected, found in zip(model(*records, ledger, bylaws, motions), printed, strict=True):
             for part, value in expected.items():
                 where = f"seed {seed}, motion {expected['id']}, {part}"
                 assert found[part] == value, f"{where}: expected {value}, but found {found[part]}"
             seen.update(features(found))
+        assert read_suspended(result) == suspended_table(roll, ledger, bylaws), f"seed {seed}"
+
+    wanted = {*MISTAKES, "offset", "either", "together", *REASONS.values()}
+    if not has_arrears:
+        wanted -= {SUSPENDED, REASONS["suspended"]}
     assert all(seen[each] >= 20 for each in ("passes", "fails", "no quorum")), seen
-    assert all(seen[each] >= 10 for each in [*MISTAKES, "offset", "either", "together"]), seen
-    assert all(seen[each] >= 10 for each in REASONS.values()), seen
+    assert all(seen[each] >= 10 for each in wanted), seen
     assert seen["stopped"] >= 10, seen
 
 
-main()
+check_meetings([1, 3, 4, 6, 9] * 20 + [20_000], has_arrears=False)
+
+# A suspended unit stops no count, so it takes more meetings to see enough stops.
+check_meetings([1, 3, 4, 6, 9] * 30 + [5_000], has_arrears=True)
