@@ -99,14 +99,16 @@ Its [report](sample/arrears/report.txt) lists the suspended units after the summ
       By units   3    1   0        1       1
 
 ## What's proved
-The proofs start from the roll, bylaws, agenda, proxies and ballots as they were read, and end at the findings from which the report is worded. They say what's true of a count that finishes, and not that it will.
+The proofs start from the roll, bylaws, agenda, proxies, ballots and ledger as they were read, and end at the findings from which the report is worded. They say what's true of a count that finishes, and not that it will.
 - Each motion on the agenda is counted once, from its own ballots and this meeting's stand-ins. Nothing that the older count answers can change a unit's vote, an exact margin or the exact outcome.
-- A motion's count has one entry for each unit on the roll, with that unit's own share, and only that unit's ballots decide it. The votes in a tally never exceed the ownership.
-- Once an owner has cast a ballot, the unit's vote is the same as if there were no proxy. It's that owner's own choice, unless another of its owners cast a different one. Then the bylaws' rule for joint owners decides, and the unit abstains if that settles nothing.
-- If no owner cast a ballot, the stand-in's counts. A unit's yes or no is always on a ballot from one of its owners or its stand-in.
+- A motion's count has one entry for each unit on the roll, with that unit's own share, and only that unit's ballots and charges decide it. The votes in a tally never exceed the ownership, and yes, no, abstain, absent and suspended add up to the whole roll, by shares and by units.
+- A unit loses its vote exactly when its overdue charges exceed the bylaws' amount and the motion isn't exempt. One that has paid all that was due by the meeting never does. Each overdue sum is exact.
+- On a motion that isn't exempt, no ballot for a suspended unit changes any unit's vote, an exact figure or the exact outcome.
+- Once an owner has cast a ballot for a unit whose vote isn't suspended, the unit's vote is the same as if there were no proxy. It's that owner's own choice, unless another of its owners cast a different one. Then the bylaws' rule for joint owners decides, and the unit abstains if that settles nothing.
+- If no owner of such a unit cast a ballot, the stand-in's counts. A unit's yes or no is always on a ballot from one of its owners or its stand-in.
 - No report counts a stand-in's ballot for a unit that also has a stranger's ballot on that motion, and the check for strangers stops no other count.
 - Somebody is a unit's stand-in exactly when they hold a proxy for it that's signed by the owners whom the bylaws require, isn't postdated, replaced, revoked or expired, and is within the limits on who may hold proxies and how many.
-- A motion is checked against each threshold that applies to it, and no other. Each check's figures, verdict and margin are exact for the units' votes.
+- A motion is checked against each threshold that applies to it, and no other. Each check's figures, verdict and margin are exact for the units' votes. Suspended units leave its total just where the bylaws say so.
 - Exactly two thirds meets "at least 2/3" and fails "more than 2/3", and more support never turns a threshold that was met into a miss.
 - A motion passes exactly when it has a quorum and every approval that its rules ask for, in each affected building where they say so. If it needs the buildings' approval, it can't pass without a yes in each of them.
 
@@ -122,10 +124,10 @@ The program stops with no report if either of these is false.
 - An outcome that differs from the older count's has some explanation. So a change to the older count's rules needs a matching change in src/causes.stet, and in test/model.py.
 
 ## What's only tested
-- Reading the files, which includes matching names, refusing a line break in a cell, reading a threshold, and giving each unit its owners and each motion its ballots. Nothing proves that a good file is accepted.
-- Wording the report, which includes each margin's digits and which column an outcome goes in.
+- Reading the files, which includes matching names, refusing a line break in a cell, reading a threshold or an amount of money, stopping if the ledger or its rule is missing, and giving each unit its owners and each motion its ballots. Nothing proves that a good file is accepted.
+- Wording the report, which includes each margin's digits, which column an outcome or a figure goes in, the order of the suspended units and where it says "eligible".
 - The Python code, and what a motion turns on.
 - Which ballots are listed as set aside, and the reason given for each.
 - Which stranger's ballot, or which disagreement between the roll and the bylaws, an error names.
 
-test/model.py tests these together. It compares both counts' outcomes and figures, what each motion turns on, the ballots set aside and those that stop the count with an independent model, on random meetings of up to 20,000 units. test/growth.py checks that the time grows in step with the numbers of buildings, motions and proxies.
+test/model.py tests these together. It compares both counts' outcomes and figures, what each motion turns on, the suspended units, the ballots set aside and those that stop the count with an independent model, on random meetings of up to 20,000 units, or 5,000 with a ledger. test/growth.py checks that the time grows in step with the numbers of buildings, motions, proxies and charges.

@@ -31,6 +31,15 @@ pub fn find_suspended(
 
   claim every unit, sum in result { sum.units == cents_overdue(unit, ledger, rule, meeting) }
 
+  // Whatever the rule, a unit that has paid all that's due by the meeting keeps its vote.
+  claim every unit, _ in result {
+    any charge in ledger {
+      charge.unit == unit
+        and charge.due <= meeting
+        and not (charge.paid is some(day) and day <= meeting)
+    }
+  }
+
   var overdue = Map<Text, Money>()
   for at, charge in ledger {
     invariant every unit: Text {

@@ -1,6 +1,6 @@
 // Gathers all that the report says about each motion of a meeting.
 import ./arrears { Charge, Money }
-import ./bylaws { Bylaws }
+import ./bylaws { Bylaws, Measure }
 import ./causes { Cause, find_causes }
 import ./count { Count }
 import ./input { BadLine }
@@ -8,6 +8,8 @@ import ./legacy { Legacy, OldCount, OldRule }
 import ./meeting { Meeting, Motion }
 import ./proxies { Defect, StandIns, Terms }
 import ./roll { Roll }
+import ./tally { power_for, power_of, total_power }
+import ./threshold { Weight }
 import ./votes { Ballot, Choice, UnitVote, Vote }
 
 pub data Records {
@@ -78,6 +80,13 @@ pub fn examine(records: Records) -> List<Finding> {
         and count.is_approved(records.bylaws, finding.motion, finding.votes))
   }
 
+  // No unit loses its vote unless it owes too much, and none loses it on an exempt motion.
+  claim every finding in result {
+    every entry in finding.votes {
+      (entry.vote is :suspended) == loses_its_vote(entry.unit, finding.motion.kind, records)
+    }
+  }
+
   // Every yes and no is on a ballot for that motion and unit, from somebody entitled to cast it.
   claim every finding in result {
     every entry in finding.votes {
@@ -90,6 +99,9 @@ pub fn examine(records: Records) -> List<Finding> {
       }
     }
   }
+
+  // Yes, no, abstain, absent and suspended add up to the whole roll, by shares and by units.
+  claim every finding in result { adds_up(finding.votes, records.roll) }
 
   terms = Terms { roll: records.roll, rules: records.bylaws.proxies, meeting: records.meeting.date }
   stand_ins = proxies.find_stand_ins(records.proxies, terms)
@@ -106,12 +118,19 @@ fn examine_motion(
   stand_ins: StandIns,
   suspended: Set<Text>,
 ) -> Finding {
+  proved require every unit, _ in records.roll {
+    suspended.has(unit) == loses_its_vote(unit, motion.kind, records)
+  }
+
   claim result.motion == motion
-  claim result.votes == votes.suspend(
+  claim is_after_suspensions(
+    result.votes,
     votes.resolve_all(records.roll, motion.ballots, stand_ins.holders, records.bylaws.joint_owners),
-    suspended,
+    motion.kind,
+    records,
   )
   claim result.exact == count.count_motion(records.bylaws, motion, result.votes)
+  claim adds_up(result.votes, records.roll)
   claim every entry in result.votes {
     votes.was_cast(entry, records.roll, motion.ballots, stand_ins.holders)
   }
@@ -119,6 +138,7 @@ fn examine_motion(
   unsuspended =
     votes.resolve_all(records.roll, motion.ballots, stand_ins.holders, records.bylaws.joint_owners)
   resolved = votes.suspend(unsuspended, suspended)
+  proof columns_add_up(resolved, records.roll)
   exact = count.count_motion(records.bylaws, motion, resolved)
 
   on_file = records.proxies.map(proxy => (proxy.unit, proxy.holder))
@@ -135,6 +155,63 @@ fn examine_motion(
   })
 
   Finding { motion, votes: resolved, exact, older, turns_on, set_aside }
+}
+
+// Adding, changing or removing the ballots for suspended units changes no vote, figure or outcome.
+pub proof fn suspended_ballots_change_nothing(
+  motion: Motion,
+  other_ballots: List<Ballot>,
+  records: Records,
+  holders: Map<Text, Text>,
+  suspended: Set<Text>,
+) {
+  require motion.ballots.filter(ballot => not suspended.has(ballot.unit))
+    == other_ballots.filter(ballot => not suspended.has(ballot.unit))
+
+  spec rule = records.bylaws.joint_owners
+  spec before =
+    votes.suspend(votes.resolve_all(records.roll, motion.ballots, holders, rule), suspended)
+  spec after =
+    votes.suspend(votes.resolve_all(records.roll, other_ballots, holders, rule), suspended)
+  claim after == before
+  claim count.count_motion(records.bylaws, Motion { ..motion, ballots: other_ballots }, after)
+    == count.count_motion(records.bylaws, motion, before)
+
+  // Each of the other units has the same ballots as before.
+  prove every unit: Text {
+    if not suspended.has(unit) {
+      identical(
+        motion.ballots.filter(ballot => ballot.unit == unit),
+        other_ballots.filter(ballot => ballot.unit == unit),
+      )
+    }
+  } by {
+    keeps_its_ballots(unit, motion.ballots, suspended)
+    keeps_its_ballots(unit, other_ballots, suspended)
+  }
+
+  prove every at, entry in before { after[at] == entry }
+}
+
+proof fn keeps_its_ballots(unit: Text, ballots: [Ballot], suspended: Set<Text>) {
+  claim if not suspended.has(unit) {
+    ballots.filter(ballot => ballot.unit == unit)
+      == ballots
+        .filter(ballot => not suspended.has(ballot.unit))
+        .filter(ballot => ballot.unit == unit)
+  }
+}
+
+proof fn columns_add_up(entries: [UnitVote], roll: Roll) {
+  require entries.size == roll.size
+  require every at, entry in entries { entry.share == roll.value_at(at).share }
+
+  claim adds_up(entries, roll)
+
+  prove all_columns(entries, :shares) == total_power(entries, :shares, none)
+  prove all_columns(entries, :units) == total_power(entries, :units, none)
+  prove entries.map(entry => entry.share.units) == roll.values().map(unit => unit.share.units)
+  prove total_power(entries, :shares, none) == entries.map(entry => entry.share.units).sum()
 }
 
 fn objection_to(ballot: Ballot, owners: [Text], vote: Vote, stand_ins: StandIns) -> Objection? {
@@ -202,6 +279,19 @@ spec fn is_after_suspensions(
     vote: Vote = if loses_its_vote(entry.unit, kind, records) { :suspended } else { entry.vote }
     after[at] == UnitVote { ..entry, vote }
   }
+}
+
+spec fn adds_up(entries: [UnitVote], roll: Roll) -> Bool {
+  all_columns(entries, :shares) == roll.values().sum(unit => unit.share.units)
+    and all_columns(entries, :units) == roll.size * Weight(1).units
+}
+
+spec fn all_columns(entries: [UnitVote], measure: Measure) -> Int {
+  power_for(:yes, entries, measure, none)
+    + power_for(:no, entries, measure, none)
+    + power_for(:abstain, entries, measure, none)
+    + power_of(:absent, entries, measure, none)
+    + power_of(:suspended, entries, measure, none)
 }
 
 spec fn is_entitled(ballot: Ballot, on_file: [proxies.Proxy], terms: Terms) -> Bool {

@@ -273,6 +273,7 @@ spec fn is_tally_of(check: Check, votes: [UnitVote]) -> Bool {
   check.tally.yes.units == power_for(:yes, votes, measure, building)
     and check.tally.no.units == power_for(:no, votes, measure, building)
     and check.tally.abstain.units == power_for(:abstain, votes, measure, building)
+    and check.tally.suspended.units == power_of(:suspended, votes, measure, building)
     and check.tally.total.units == total_power(votes, measure, building)
 }
 
