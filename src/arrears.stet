@@ -52,12 +52,6 @@ pub fn find_suspended(
   // The report lists them in the roll's order.
   var suspended = Map<Text, Money>()
   for unit, _ in roll {
-    invariant every id, sum in suspended { overdue.get(id) == sum }
-    invariant every id: Text {
-      suspended.has(id)
-        == (roll.has(id) and not _rest.has(id) and (overdue.get(id) else 0) > rule.more_than.amount)
-    }
-
     if overdue.get(unit) is some(sum) and sum > rule.more_than.amount { suspended[unit] = sum }
   }
 

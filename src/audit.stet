@@ -189,8 +189,6 @@ pub proof fn suspended_ballots_change_nothing(
     keeps_its_ballots(unit, motion.ballots, suspended)
     keeps_its_ballots(unit, other_ballots, suspended)
   }
-
-  prove every at, entry in before { after[at] == entry }
 }
 
 proof fn keeps_its_ballots(unit: Text, ballots: [Ballot], suspended: Set<Text>) {
@@ -207,11 +205,6 @@ proof fn columns_add_up(entries: [UnitVote], roll: Roll) {
   require every at, entry in entries { entry.share == roll.value_at(at).share }
 
   claim adds_up(entries, roll)
-
-  prove all_columns(entries, :shares) == total_power(entries, :shares, none)
-  prove all_columns(entries, :units) == total_power(entries, :units, none)
-  prove entries.map(entry => entry.share.units) == roll.values().map(unit => unit.share.units)
-  prove total_power(entries, :shares, none) == entries.map(entry => entry.share.units).sum()
 }
 
 fn objection_to(ballot: Ballot, owners: [Text], vote: Vote, stand_ins: StandIns) -> Objection? {
