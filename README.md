@@ -102,7 +102,7 @@ Its [report](sample/arrears/report.txt) lists the suspended units after the summ
 The proofs start from the roll, bylaws, agenda, proxies, ballots and ledger as they were read, and end at the findings from which the report is worded. They say what's true of a count that finishes, and not that it will.
 - Each motion on the agenda is counted once, from its own ballots and this meeting's stand-ins. Nothing that the older count answers can change a unit's vote, an exact margin or the exact outcome.
 - A motion's count has one entry for each unit on the roll, with that unit's own share, and only that unit's ballots and charges decide it. The votes in a tally never exceed the ownership, and yes, no, abstain, absent and suspended add up to the whole roll, by shares and by units.
-- A unit loses its vote exactly when its overdue charges exceed the bylaws' amount and the motion isn't exempt. One that has paid all that was due by the meeting never does. Each overdue sum is exact.
+- A unit loses its vote exactly when its overdue charges exceed the bylaws' amount and the motion isn't exempt. One that has paid all that was due by the meeting never does.
 - On a motion that isn't exempt, no ballot for a suspended unit changes any unit's vote, an exact figure or the exact outcome.
 - Once an owner has cast a ballot for a unit whose vote isn't suspended, the unit's vote is the same as if there were no proxy. It's that owner's own choice, unless another of its owners cast a different one. Then the bylaws' rule for joint owners decides, and the unit abstains if that settles nothing.
 - If no owner of such a unit cast a ballot, the stand-in's counts. A unit's yes or no is always on a ballot from one of its owners or its stand-in.
@@ -125,7 +125,7 @@ The program stops with no report if either of these is false.
 
 ## What's only tested
 - Reading the files, which includes matching names, refusing a line break in a cell, reading a threshold or an amount of money, stopping if the ledger or its rule is missing, and giving each unit its owners and each motion its ballots. Nothing proves that a good file is accepted.
-- Wording the report, which includes each margin's digits, which column an outcome or a figure goes in, the order of the suspended units and where it says "eligible".
+- Wording the report, which includes each margin's digits, which column an outcome or a figure goes in, the table of suspended units and where it says "eligible".
 - The Python code, and what a motion turns on.
 - Which ballots are listed as set aside, and the reason given for each.
 - Which stranger's ballot, or which disagreement between the roll and the bylaws, an error names.
