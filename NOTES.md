@@ -1,7 +1,7 @@
 # Notes
 
 ## Open questions
-None.
+- Should the chair's yes pass a tied motion that has no quorum, or that misses another approval, such as a building's? The request for a casting vote says that a tied motion "passes on yes", with no exception, but rule 5 forbids that. Rule 5 is kept: the casting vote meets only the thresholds that are tied, and the motion still has no quorum, or fails.
 
 ## Rules that must always hold
 1. Each unit counts at most once on a motion.
@@ -16,9 +16,14 @@ None.
 10. On a motion that isn't exempt, no ballot for a suspended unit changes an exact figure or the exact outcome.
 11. No unit loses its vote unless its overdue charges exceed the bylaws' amount, and none loses it on an exempt motion.
 12. Yes, no, abstain, absent and suspended add up to the whole roll, by shares and by units.
+13. The casting vote never changes the exact outcome of a motion that isn't tied.
+14. The casting vote is never added to a tally, or to what a threshold has.
 
 ## Other rules
-- The older count keeps its five mistakes. It rounds to a tenth of a percent, treats abstentions one way whatever the bylaws say, takes any proxy on file even when the owner voted too, lets the first joint owner's ballot stand for the unit, and counts as though nobody owed anything. Only that last mistake gives a suspended unit a vote, or puts it back in a total.
+- The older count keeps its six mistakes. It rounds to a tenth of a percent, treats abstentions one way whatever the bylaws say, takes any proxy on file even when the owner voted too, lets the first joint owner's ballot stand for the unit, counts as though nobody owed anything, and counts as though the chair had cast no vote. Only the fifth gives a suspended unit a vote, or puts it back in a total.
+- A count that makes only some of the first five mistakes, or all five, lets the casting vote decide any exact tie in its own figures. Figures that only round to 50.0% are no tie.
+- One casting vote settles every threshold that's tied on its motion, as when both the shares and the units are level.
+- A casting vote is written in lower case, like the other words in the JSON files, so "Yes" is refused.
 - Joint owners who can't settle on a vote abstain. Their share isn't divided, and their proxy is still overridden.
 - Quorum is taken on each motion, from the ballots. So someone who attends and doesn't vote has to be recorded as abstaining.
 - A building needs no quorum of its own. Bylaws can get that effect by measuring its approval against its whole roll.
