@@ -11,6 +11,7 @@ pub data Bylaws {
   proxies: ProxyRules,
   kinds: Map<Text, ApprovalRules>,  // What each kind of motion needs.
   arrears: ArrearsRule? = none,
+  casting_vote: Bool = false,  // Whether the chair may break a tie.
 
   // The roll has to agree with these, if they're given.
   buildings: BuildingNames? = none,

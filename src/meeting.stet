@@ -10,6 +10,9 @@ import ./votes { Ballot, Choice }
 // With none, a rule for each building would be met without anyone's approval.
 pub type Buildings = List<Text> where not it.is_empty()
 
+// The chair's vote to break a tie. It has no share, and belongs to no unit.
+pub type CastingVote = yes | no
+
 pub data Motion {
   id: Text,
   title: Text,
@@ -17,12 +20,21 @@ pub data Motion {
   approvals: ApprovalRules,
   buildings: Buildings,  // Those that a rule for each building applies to.
   ballots: List<Ballot> = [],
+  casting_vote: CastingVote? = none,
 }
 
 pub data Meeting { date: Date, motions: Map<Text, Motion> }
 
 data Agenda { date: Date, motions: List<AgendaItem> }
-data AgendaItem { id: Text, title: Text, kind: Text, buildings: List<Text>? = none }
+
+data AgendaItem {
+  id: Text,
+  title: Text,
+  kind: Text,
+  buildings: List<Text>? = none,
+  casting_vote: CastingVote? = none,
+}
+
 Agenda is Json
 
 pub data BadMotion { id: Text, reason: Text }
@@ -41,6 +53,7 @@ fn schedule(agenda: Agenda, roll: Roll, bylaws: Bylaws) -> Meeting {
     every item in agenda.motions {
       result.motions.get(item.id) is some(motion)
         and (motion.id, motion.title, motion.kind) == (item.id, item.title, item.kind)
+        and motion.casting_vote == item.casting_vote
         and every name: Text { motion.buildings.has(name) == affects(item, name, roll) }
     }
   }
@@ -48,6 +61,11 @@ fn schedule(agenda: Agenda, roll: Roll, bylaws: Bylaws) -> Meeting {
   // A motion needs the approvals that the bylaws give for its kind.
   claim if succeeds {
     every _, motion in result.motions { bylaws.kinds.get(motion.kind) == motion.approvals }
+  }
+
+  // The chair has no vote that the bylaws don't give.
+  claim if succeeds and not bylaws.casting_vote {
+    every _, motion in result.motions { motion.casting_vote is none }
   }
 
   known = buildings(roll)
@@ -58,12 +76,17 @@ fn schedule(agenda: Agenda, roll: Roll, bylaws: Bylaws) -> Meeting {
 
     approvals = bylaws.kinds.get(item.kind)
       else fail BadMotion { id, reason: "the bylaws have no kind named {item.kind}" }
+    if item.casting_vote is not none and not bylaws.casting_vote {
+      fail BadMotion { id, reason: "the bylaws don't allow a casting vote" }
+    }
+
     motions[id] = Motion {
       id,
       title: item.title,
       kind: item.kind,
       approvals,
       buildings: affected_buildings(item, approvals, known),
+      casting_vote: item.casting_vote,
     }
   }
 

@@ -12,12 +12,12 @@ const rules: Text = `
   `
 
 // Reads a meeting whose motions all have the id A, and the given fields.
-fn meeting_of(motions: [Str], ballots: Str = "") -> Meeting {
+fn meeting_of(motions: [Str], ballots: Str = "", under: Str = rules) -> Meeting {
   var people = People()
   units = roll.read_roll("unit,building,share,owners\n1,East,1,Ann\n2,West,1,Bo", edit people)
   items = motions.map(fields => `{"id": "A", "title": "Paint", ` + fields + "}").join(",")
   agenda = `{"date": "2027-03-31", "motions": [` + items + "]}"
-  var meeting = read_agenda(agenda, units, bylaws.read_bylaws(rules))
+  var meeting = read_agenda(agenda, units, bylaws.read_bylaws(under))
   meeting.read_ballots("motion,unit,voter,choice\n{ballots}", units, edit people)
   meeting
 }
@@ -40,6 +40,36 @@ test "a motion that doesn't fit the bylaws or the roll is refused" {
   expect meeting_of([fields]) fails BadMotion { id: "A", reason }
   expect meeting_of([`"kind": "plain"`, `"kind": "local"`]) fails BadMotion {
     reason: "its id is used twice",
+    ..,
+  }
+}
+
+fn casting_vote_of(value: Str, under: Str) -> CastingVote? {
+  meeting_of([`"kind": "plain", "casting_vote": ` + value], under: under).motions["A"].casting_vote
+}
+
+fn allowing_a_casting_vote(is_allowed: Bool) -> Text {
+  rules.replace(`"kinds"`, "\"casting_vote\": {is_allowed}, \"kinds\"")
+}
+
+test "a motion may have a casting vote if the bylaws allow one" {
+  allowed = allowing_a_casting_vote(true)
+  expect casting_vote_of(`"yes"`, allowed) == :yes
+  expect casting_vote_of(`"no"`, allowed) == :no
+  expect meeting_of([`"kind": "plain"`], under: allowed).motions["A"].casting_vote is none
+}
+
+test "a casting vote that the bylaws don't allow is refused" {
+  expect casting_vote_of(
+    each(`"yes"`, `"no"`),
+    each(rules, allowing_a_casting_vote(false)),
+  ) fails BadMotion { id: "A", reason: "the bylaws don't allow a casting vote" }
+}
+
+test "a casting vote is only yes or no" {
+  value = each(`"abstain"`, `"Yes"`, `""`, "true", "0", `["yes"]`)
+  expect casting_vote_of(value, allowing_a_casting_vote(true)) fails json.Error {
+    path: "motions[0].casting_vote",
     ..,
   }
 }
