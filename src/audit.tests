@@ -5,6 +5,7 @@ import ./bylaws {
   Signers,
 }
 import ./causes { recount }
+import ./meeting { CastingVote }
 import ./proxies { Proxy }
 import ./roll { Share, Unit }
 import ./threshold { Comparison, Threshold }
@@ -43,6 +44,7 @@ data DrawnBylaws {
   held_by: Holders,
   reduce_quorum: Bool,
   reduce_approval: Bool,
+  casting_vote: CastingVote?,
 }
 
 fn DrawnRule.needs(self) -> Threshold {
@@ -96,6 +98,7 @@ fn records_of(units: [DrawnUnit], drawn: DrawnBylaws) -> Records {
     approvals,
     buildings: roll.buildings(on_roll),
     ballots,
+    casting_vote: drawn.casting_vote,
   }
 
   Records {
@@ -112,6 +115,7 @@ fn records_of(units: [DrawnUnit], drawn: DrawnBylaws) -> Records {
         reduce_quorum: drawn.reduce_quorum,
         reduce_approval: drawn.reduce_approval,
       },
+      casting_vote: true,
     },
     meeting: Meeting { date: march(2), motions: Map.of_pairs([(motion.id, motion)]) },
     proxies: on_file,
@@ -119,7 +123,7 @@ fn records_of(units: [DrawnUnit], drawn: DrawnBylaws) -> Records {
   }
 }
 
-test "the five mistakes are all that separates the two counts" (
+test "the six mistakes are all that separates the two counts" (
   units: [DrawnUnit; 4],
   drawn: DrawnBylaws,
 ) {

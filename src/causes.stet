@@ -10,6 +10,7 @@ pub table Cause | words: Str {
   proxy         | "a wrongly counted proxy"
   joint_owners  | "joint owners who disagree"
   suspended     | "suspended units"
+  casting_vote  | "the casting vote"
 }
 
 // Returns each smallest mix of mistakes that's enough to give the older count's outcome. If the two
@@ -23,8 +24,13 @@ pub fn find_causes(
 ) -> List<List<Cause>> {
   agree = exact.outcome == older.outcome
 
-  // Each mistake doubles the recounts, and the last can't matter if no unit is suspended.
-  possible = Cause.all.filter(cause => cause is not :suspended or any_suspended(votes))
+  // Each mistake doubles the recounts, so leave out those that can't matter.
+  possible = Cause.all.filter(cause => match cause {
+    :suspended => any_suspended(votes)
+    :casting_vote => exact.checks.any(check => check.casting_vote is not none)
+    else => true
+  })
+
   var found = List<List<Cause>>()
   for mix in all_mixes(possible) {
     if found.any(smaller => smaller.all(cause => mix.has(cause))) { continue }
@@ -65,6 +71,7 @@ pub fn recount(
     Check {
       requirement: Requirement { ..check.requirement, purpose: purpose_with(mistakes, purpose) },
       tally: owners.tally(measure, building).plus_votes(proxies.tally(measure, building)),
+      casting_vote: if mistakes.has(:casting_vote) { none } else { check.casting_vote },
     }
   })
 
@@ -99,6 +106,6 @@ fn purpose_with(mistakes: [Cause], purpose: Purpose) -> Purpose {
 }
 
 fn is_met_with(mistakes: [Cause], check: Check) -> Bool {
-  if not mistakes.has(:rounding) { return check.is_met() }
+  if not mistakes.has(:rounding) or check.deciding_vote() is not none { return check.is_met() }
   Legacy.reaches_when_rounded(check.part(), check.whole(), check.requirement.threshold)
 }

@@ -2,7 +2,7 @@ import time { Date }
 import ./arrears { Charge }
 import ./audit { Records }
 import ./bylaws { Allowance, ApprovalRule, ArrearsRule, Base, Bylaws, ProxyRules, QuorumRule }
-import ./meeting { Meeting, Motion }
+import ./meeting { CastingVote, Meeting, Motion }
 import ./proxies { Proxy }
 import ./report
 import ./roll { Roll, Share, Unit }
@@ -19,6 +19,7 @@ fn compare(
   of: Base = :cast,
   abstentions_count_for_quorum: Bool = true,
   suspended: List<Text> = [],
+  casting_vote: CastingVote? = none,
 ) -> Text {
   date = Date.of(2027, 3, 31) else panic("that's a date")
   var units = Roll()
@@ -38,6 +39,7 @@ fn compare(
     approvals: [ApprovalRule { count: :shares, needs: majority, of }],
     buildings: ["East"],
     ballots,
+    casting_vote,
   }
 
   findings = audit.examine(Records {
@@ -126,4 +128,32 @@ test "only its own mistake puts a suspended unit back in a total" {
 test "suspended units are named after the other mistakes" {
   expect compare([20, 30, 40], "1 Ann yes, 2 Ann yes, 2 Pat yes, 3 Ann no", suspended: ["1"])
     == "fails/passes: a wrongly counted proxy, or suspended units"
+}
+
+test "the older count misses the casting vote, which matters only if it's yes" {
+  expect compare([50, 50], "1 Ann yes, 2 Ann no", casting_vote: :yes)
+    == "passes/fails: the casting vote"
+  expect compare([50, 50], "1 Ann yes, 2 Ann no", casting_vote: :no) == "fails/fails: "
+}
+
+test "rounding makes no tie for the casting vote to decide" {
+  expect compare([49.99, 50.01], "1 Ann yes, 2 Ann no", casting_vote: :yes) == "fails/fails: "
+  expect compare([50.01, 49.99], "1 Ann yes, 2 Ann no", casting_vote: :yes)
+    == "passes/fails: rounding"
+}
+
+test "the casting vote decides a tie that another mistake makes" {
+  expect compare([50, 30, 20], "1 Ann yes, 2 Ann no, 3 Ann abstain, 3 Pat no", casting_vote: :yes)
+    == "passes/fails: a wrongly counted proxy together with the casting vote"
+  expect compare([40, 40, 20], "1 Ann yes, 2 Ann no, 3 Ann abstain", :present, casting_vote: :yes)
+    == "fails/fails: abstentions (offset by another mistake)"
+}
+
+test "the casting vote is named after the other mistakes" {
+  expect compare(
+    [40, 40, 20],
+    "1 Ann yes, 2 Ann no, 3 Ann no",
+    suspended: ["3"],
+    casting_vote: :yes,
+  ) == "passes/fails: suspended units, or the casting vote"
 }

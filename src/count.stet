@@ -1,6 +1,6 @@
 // The exact count of a motion.
 import ./bylaws { ApprovalRule, Base, Bylaws, Electorate, Measure }
-import ./meeting { Motion }
+import ./meeting { CastingVote, Motion }
 import ./tally { Poll, Tally, power_for, power_of, total_power }
 import ./threshold { Margin, Threshold, Weight }
 import ./votes { UnitVote }
@@ -22,7 +22,7 @@ pub data Requirement {
   electorate: Electorate,
 }
 
-pub data Check { requirement: Requirement, tally: Tally }
+pub data Check { requirement: Requirement, tally: Tally, casting_vote: CastingVote? }
 
 pub fn Check.part(self) -> Weight {
   match @requirement.purpose {
@@ -43,7 +43,26 @@ pub fn Check.whole(self) -> Weight {
   }
 }
 
-pub fn Check.is_met(self) -> Bool { @requirement.threshold.is_met(@part(), @whole()) }
+fn Check.is_tied(self) -> Bool {
+  @requirement.purpose is :approval(_)
+    and @requirement.building is none
+    and @requirement.threshold.is_simple_majority()
+    and @tally.yes == @tally.no
+    and @tally.yes + @tally.no == @whole()
+    and @whole() > 0
+}
+
+// The casting vote, if it decides this check.
+pub fn Check.deciding_vote(self) -> CastingVote? {
+  vote = try @casting_vote
+  if @is_tied() { vote } else { none }
+}
+
+pub fn Check.is_met(self) -> Bool {
+  if @deciding_vote() is some(vote) { return vote is :yes }
+  @requirement.threshold.is_met(@part(), @whole())
+}
+
 pub fn Check.margin(self) -> Margin { @requirement.threshold.margin(@part(), @whole()) }
 
 pub data Count { checks: List<Check>, outcome: Outcome }
@@ -73,7 +92,9 @@ pub proof fn a_check_is_exact(check: Check, votes: [UnitVote]) {
   spec needs = check.requirement.threshold
   spec (part, whole) = (part_of(check.requirement, votes), whole_of(check.requirement, votes))
   claim check.part().units == part and check.whole().units == whole
-  claim check.is_met() == reaches(needs, part, whole)
+  claim check.deciding_vote()
+    == if is_a_tie(check.requirement, votes) { check.casting_vote } else { none }
+  claim check.is_met() == (reaches(needs, part, whole) or check.deciding_vote() == :yes)
   claim check.margin().excess == part * needs.denominator - whole * needs.numerator
   claim check.margin().denominator == needs.denominator
 }
@@ -112,6 +133,7 @@ fn quorum_checks(bylaws: Bylaws, poll: Poll) -> List<Check> {
         electorate: bylaws.quorum_electorate(),
       },
       poll,
+      casting_vote: none,
     )
   )
 }
@@ -123,7 +145,9 @@ fn approval_checks(bylaws: Bylaws, motion: Motion, poll: Poll) -> List<Check> {
   claim every check in result { is_tally_of(check, poll.votes) }
 
   electorate = bylaws.approval_electorate()
-  motion.approvals.flat_map(rule => rule_checks(rule, electorate, motion.buildings, poll))
+  motion.approvals.flat_map(
+    rule => rule_checks(rule, electorate, motion.buildings, poll, motion.casting_vote)
+  )
 }
 
 fn rule_checks(
@@ -131,15 +155,19 @@ fn rule_checks(
   electorate: Electorate,
   buildings: [Text],
   poll: Poll,
+  casting_vote: CastingVote?,
 ) -> List<Check> {
   claim every check in result { check.requirement.purpose is :approval(_) }
-  claim is_satisfied(rule, electorate, buildings, poll.votes)
+  claim is_satisfied(rule, electorate, buildings, poll.votes, casting_vote)
     == every check in result { check.is_met() }
   claim result.map(check => check.requirement) == rule_requirements(rule, electorate, buildings)
   claim every check in result { is_tally_of(check, poll.votes) }
 
-  if not rule.in_each_building { return [approval_check(rule, electorate, none, poll)] }
-  buildings.map(building => approval_check(rule, electorate, building, poll))
+  if not rule.in_each_building {
+    return [approval_check(rule, electorate, none, poll, casting_vote)]
+  }
+
+  buildings.map(building => approval_check(rule, electorate, building, poll, none))
 }
 
 fn approval_check(
@@ -147,9 +175,12 @@ fn approval_check(
   electorate: Electorate,
   building: Text?,
   poll: Poll,
+  casting_vote: CastingVote?,
 ) -> Check {
   claim result.requirement.purpose is :approval(_)
-  claim result.is_met() == approves(rule, electorate, poll.votes, building)
+  claim result.is_met()
+    == (approves(rule, electorate, poll.votes, building)
+      or (building is none and ends_level(rule, electorate, poll.votes) and casting_vote == :yes))
 
   check_of(
     Requirement {
@@ -160,11 +191,12 @@ fn approval_check(
       electorate,
     },
     poll,
+    casting_vote,
   )
 }
 
-fn check_of(take requirement: Requirement, poll: Poll) -> Check {
-  Check { tally: poll.tally(requirement.measure, requirement.building), requirement }
+fn check_of(take requirement: Requirement, poll: Poll, casting_vote: CastingVote?) -> Check {
+  Check { tally: poll.tally(requirement.measure, requirement.building), requirement, casting_vote }
 }
 
 // The rest says what the bylaws mean, for the claims. It uses none of the code above.
@@ -180,7 +212,7 @@ pub spec fn has_quorum(bylaws: Bylaws, votes: [UnitVote]) -> Bool {
 
 pub spec fn is_approved(bylaws: Bylaws, motion: Motion, votes: [UnitVote]) -> Bool {
   every rule in motion.approvals {
-    is_satisfied(rule, bylaws.approval_electorate(), motion.buildings, votes)
+    is_satisfied(rule, bylaws.approval_electorate(), motion.buildings, votes, motion.casting_vote)
   }
 }
 
@@ -189,7 +221,9 @@ spec fn is_satisfied(
   electorate: Electorate,
   buildings: [Text],
   votes: [UnitVote],
+  casting_vote: CastingVote?,
 ) -> Bool {
+  if ends_level(rule, electorate, votes) { return casting_vote == :yes }
   if not rule.in_each_building { return approves(rule, electorate, votes, none) }
   every building in buildings { approves(rule, electorate, votes, building) }
 }
@@ -201,14 +235,41 @@ spec fn approves(
   building: Text?,
 ) -> Bool {
   yes = power_for(:yes, votes, rule.count, building)
-  cast = yes + power_for(:no, votes, rule.count, building)
-  whole = match rule.of {
+  reaches(rule.needs, yes, measured_against(rule, electorate, votes, building))
+}
+
+// The rule needs more than one half across the whole association, and yes and no each have exactly
+// half of a total that isn't 0.
+spec fn ends_level(rule: ApprovalRule, electorate: Electorate, votes: [UnitVote]) -> Bool {
+  not rule.in_each_building
+    and splits_evenly(
+      rule.needs,
+      measured_against(rule, electorate, votes, none),
+      votes,
+      rule.count,
+    )
+}
+
+spec fn splits_evenly(needs: Threshold, whole: Int, votes: [UnitVote], measure: Measure) -> Bool {
+  needs.comparison is :more_than
+    and 2 * needs.numerator == needs.denominator
+    and 2 * power_for(:yes, votes, measure, none) == whole
+    and 2 * power_for(:no, votes, measure, none) == whole
+    and whole > 0
+}
+
+spec fn measured_against(
+  rule: ApprovalRule,
+  electorate: Electorate,
+  votes: [UnitVote],
+  building: Text?,
+) -> Int {
+  cast = power_for(:yes, votes, rule.count, building) + power_for(:no, votes, rule.count, building)
+  match rule.of {
     :cast => cast
     :present => cast + power_for(:abstain, votes, rule.count, building)
     :roll => roll_power(electorate, votes, rule.count, building)
   }
-
-  reaches(rule.needs, yes, whole)
 }
 
 spec fn roll_power(
@@ -275,6 +336,13 @@ spec fn is_tally_of(check: Check, votes: [UnitVote]) -> Bool {
     and check.tally.abstain.units == power_for(:abstain, votes, measure, building)
     and check.tally.suspended.units == power_of(:suspended, votes, measure, building)
     and check.tally.total.units == total_power(votes, measure, building)
+}
+
+spec fn is_a_tie(requirement: Requirement, votes: [UnitVote]) -> Bool {
+  Requirement { purpose, measure, threshold, building, .. } = requirement
+  purpose is :approval(_)
+    and building is none
+    and splits_evenly(threshold, whole_of(requirement, votes), votes, measure)
 }
 
 // The voting power that counts toward a threshold.

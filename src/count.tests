@@ -11,6 +11,7 @@ fn decide(
   buildings: List<Text> = ["East", "West"],
   abstentions_count_for_quorum: Bool = true,
   arrears: ArrearsRule? = none,
+  casting_vote: CastingVote? = none,
 ) -> Outcome {
   entries = List.filled_by(4, at => {
     vote: Vote = match cast[at] {
@@ -38,7 +39,8 @@ fn decide(
     arrears,
   }
 
-  count_motion(rules, Motion { id: "", title: "", kind: "", approvals, buildings }, entries).outcome
+  motion = Motion { id: "", title: "", kind: "", approvals, buildings, casting_vote }
+  count_motion(rules, motion, entries).outcome
 }
 
 fn majority(count: Measure, of: Base, in_each_building: Bool = false) -> ApprovalRule {
@@ -112,4 +114,55 @@ test "a total of 0 is never enough" {
   rule = reducing(quorum: true, approval: true)
   expect decide("ssss", [majority(:shares, :roll)], arrears: rule) == :no_quorum
   expect decide("yyss", [majority(:shares, :roll, true)], arrears: rule) == :failed
+}
+
+test "the casting vote decides a tie, which fails without one" {
+  rule = majority(each(Measure.all), each(Base.all))
+  expect decide("ynny", [rule], casting_vote: :yes) == :passed
+  expect decide("ynny", [rule], casting_vote: :no) == :failed
+  expect decide("ynny", [rule]) == :failed
+}
+
+test "only a threshold of more than one half can be tied, however it's written" {
+  (threshold, casting_vote, expected) = each(
+    ("more than 2/4", CastingVote.yes, Outcome.passed),
+    ("more than 50.0%", CastingVote.yes, Outcome.passed),
+    ("more than 50.01%", CastingVote.yes, Outcome.failed),
+    ("more than 9223372036854775806/9223372036854775807", CastingVote.yes, Outcome.failed),
+    ("more than 49.99%", CastingVote.no, Outcome.passed),
+    ("at least 1/2", CastingVote.no, Outcome.passed),
+  )
+  rule = ApprovalRule { count: :units, needs: needs(threshold), of: :cast }
+  expect decide("ynny", [rule], casting_vote: casting_vote) == expected
+}
+
+test "it's no tie unless yes and no each have half of a total above 0" {
+  expect decide("ynay", [majority(:units, :present)], casting_vote: :yes) == :failed
+  expect decide("aany", [majority(:units, :present)], casting_vote: :yes) == :failed
+  expect decide(each("--yy", "--yn"), [majority(:units, :roll)], casting_vote: :yes) == :failed
+  expect decide("aaaa", [majority(:units, :cast)], casting_vote: :yes) == :failed
+  expect decide("yyn-", [majority(:units, :cast)], casting_vote: :no) == :passed
+}
+
+test "a tie is measured against the total that suspended units have left" {
+  rule = reducing(quorum: false, approval: each(false, true))
+  expect decide("ssyn", [majority(:units, :roll)], arrears: rule, casting_vote: :yes)
+    == if rule.reduce_approval { :passed } else { :failed }
+}
+
+test "one casting vote settles a tie in both shares and units" {
+  both: List<ApprovalRule> = [majority(:shares, :cast), majority(:units, :cast)]
+  expect decide("ynny", both, casting_vote: :yes) == :passed
+}
+
+test "the casting vote doesn't make up for a quorum or another approval" {
+  tied = majority(:units, :cast)
+  expect decide(each("yn--", "y--n"), [tied], casting_vote: :yes) == :no_quorum
+  expect decide("yynn", [tied, majority(:shares, :cast)], casting_vote: :yes) == :failed
+}
+
+test "the casting vote doesn't break a building's tie" {
+  local = majority(:units, :cast, true)
+  expect decide("ynny", [local], casting_vote: :yes) == :failed
+  expect decide("ynny", [majority(:units, :cast), local], casting_vote: :yes) == :failed
 }

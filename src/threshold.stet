@@ -34,6 +34,11 @@ pub fn Threshold.is_met(self, part: Weight, whole: Weight) -> Bool {
   }
 }
 
+// It may be written as "more than 2/4".
+pub fn Threshold.is_simple_majority(self) -> Bool {
+  @comparison is :more_than and @numerator == @denominator - @numerator
+}
+
 pub proof fn exactly_two_thirds(threshold: Threshold, part: Weight, whole: Weight) {
   require threshold.numerator == 2, threshold.denominator == 3
   require whole > 0, 3 * part.units == 2 * whole.units
