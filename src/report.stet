@@ -112,6 +112,10 @@ fn base_text(requirement: Requirement, has_suspended: Bool) -> Text {
 }
 
 fn margin_text(check: Check) -> Text {
+  if check.deciding_vote() is not none {
+    return "tied, {verdict(check.is_met())} by the casting vote"
+  }
+
   margin = check.margin()
   if margin.excess != 0 {
     return "{verdict(check.is_met())} by {margin.distance_text()}"
