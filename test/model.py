@@ -2,7 +2,7 @@
 """Checks the built program's whole report against a plain model in fractions.
 
 It runs many small random meetings, and then one with more units than any real association has.
-It does so with no rule on arrears, and again with a rule and a ledger.
+It does so with no rule on arrears, and again with a rule and a ledger. ties.py uses the same model.
 """
 
 import csv
@@ -27,9 +27,9 @@ CHOICES = ["yes", "no", "abstain"]
 # The older count's mistakes, in the report's words.
 ROUNDING, ABSTENTIONS = "rounding", "abstentions"
 PROXY, JOINT = "a wrongly counted proxy", "joint owners who disagree"
-SUSPENDED = "suspended units"
-MISTAKES = frozenset([ROUNDING, ABSTENTIONS, PROXY, JOINT, SUSPENDED])
-MIXES = [frozenset(mix) for size in range(6) for mix in combinations(MISTAKES, size)]
+SUSPENDED, CASTING = "suspended units", "the casting vote"
+MISTAKES = frozenset([ROUNDING, ABSTENTIONS, PROXY, JOINT, SUSPENDED, CASTING])
+MIXES = [frozenset(mix) for size in range(7) for mix in combinations(MISTAKES, size)]
 
 REASONS = {
     "unsigned": "the proxy lacks an owner's signature",
@@ -129,6 +129,24 @@ def draw_arrears(rng, roll, kinds):
             ledger += [(unit, pick(amounts), pick(due), pick(paid))] * pick([1, 1, 2])
     rng.shuffle(ledger)
     return rule, ledger
+
+
+def make_close(rng, bylaws, roll, ballots, motions):
+    """Evens out a meeting so that ties are common, and gives most motions a casting vote."""
+    bylaws["casting_vote"] = True
+    for motion in motions:
+        if vote := rng.choice(["yes", "yes", "no", None]):
+            motion["casting_vote"] = vote
+        for rule in bylaws["kinds"][motion["kind"]]:
+            rule["needs"] = rng.choice(["more than 1/2", "more than 50%"] * 2 + [rule["needs"]])
+            if "buildings" not in motion and rng.random() < 0.7:
+                rule["in_each_building"] = False
+    for at, (unit, building, _, owners) in enumerate(roll):
+        roll[at] = unit, building, rng.choice(["10"] * 5 + ["10.001"]), owners
+
+    # Every other unit leans each way.
+    for at, (motion, unit, voter, choice) in enumerate(ballots):
+        ballots[at] = motion, unit, voter, rng.choice([CHOICES[unit % 2]] * 2 + [choice])
 
 
 def suspended_units(ledger, bylaws, kind=None):
@@ -248,10 +266,10 @@ def tenths(fraction):
     return Fraction(math.floor(fraction * 1000 + Fraction(1, 2)), 10)
 
 
-Reading = namedtuple("Reading", "is_met part whole reached needed")
+Reading = namedtuple("Reading", "is_met part whole reached needed is_by_chair")
 
 
-def measure(check, power, bylaws, mistakes):
+def measure(check, power, bylaws, motion, mistakes):
     yes, no, abstain, total = (
         power[check.building, check.rule["count"], choice] for choice in CHOICES + ["all"]
     )
@@ -266,10 +284,19 @@ def measure(check, power, bylaws, mistakes):
 
     comparison, fraction = check.rule["needs"].rsplit(" ", 1)
     reached, needed = Fraction(part, whole or 1), read_fraction(fraction)
+    is_tied = (
+        not check.is_quorum
+        and check.building is None
+        and (comparison, needed) == ("more than", Fraction(1, 2))
+        and yes == no == Fraction(whole, 2) != 0
+    )
     if ROUNDING in mistakes:
         reached, needed = tenths(reached), tenths(needed)
     is_met = reached >= needed if comparison == "at least" else reached > needed
-    return Reading(is_met, part, whole, reached, needed)
+    is_by_chair = is_tied and "casting_vote" in motion and CASTING not in mistakes
+    if is_by_chair:
+        is_met = motion["casting_vote"] == "yes"
+    return Reading(is_met, part, whole, reached, needed, is_by_chair)
 
 
 def outcome(checks, readings):
@@ -299,7 +326,8 @@ def check_row(check, exact, older, bylaws, suspended):
     needs = f"{rule['needs'].rsplit(' ', 1)[0]} {exact.needed} of {base.format(rule['count'])}"
     margin = exact.part - exact.whole * exact.needed
     has = [exact.part, exact.whole]
-    return label, needs, has, (exact.is_met, margin), (older.is_met, older.reached)
+    verdict = exact.is_met, margin, exact.is_by_chair
+    return label, needs, has, verdict, (older.is_met, older.reached)
 
 
 def model(roll, proxies, ballots, ledger, bylaws, motions):
@@ -339,7 +367,7 @@ def model(roll, proxies, ballots, ledger, bylaws, motions):
         on_votes = {PROXY, JOINT, SUSPENDED}
         powers = {mix: power_with(motion["id"], suspended, mix) for mix in MIXES if mix <= on_votes}
         readings = {
-            mix: [measure(check, powers[mix & on_votes], bylaws, mix) for check in checks]
+            mix: [measure(check, powers[mix & on_votes], bylaws, motion, mix) for check in checks]
             for mix in MIXES
         }
         outcomes = {mix: outcome(checks, readings[mix]) for mix in MIXES}
@@ -478,9 +506,11 @@ def read_check(label, needs, has, margin, older):
 
 
 def read_margin(text):
+    if tied := re.fullmatch("tied, (met|missed) by the casting vote", text):
+        return tied[1] == "met", 0, True
     is_met = text.startswith("met")
     distance = sum(map(Fraction, text.partition(" by ")[2].split()))
-    return is_met, distance if is_met else -distance
+    return is_met, distance if is_met else -distance, False
 
 
 def features(finding):
@@ -492,9 +522,12 @@ def features(finding):
     yield from ["offset"] * is_offset
     yield from ["either"] * (len(mixes) > 1)
     yield from ["together"] * any(len(mix) > 1 for mix in mixes)
+    for *_, (is_met, _, is_by_chair), _ in finding["checks"]:
+        if is_by_chair:
+            yield f"chair's yes, {finding['outcome']}" if is_met else "chair's no"
 
 
-def check_meetings(sizes, has_arrears):
+def check_meetings(sizes, has_arrears, has_chair=False):
     seen = Counter()
     for seed, size in enumerate(sizes):
         rng = random.Random(seed)
@@ -504,6 +537,8 @@ def check_meetings(sizes, has_arrears):
         ledger = []
         if has_arrears:
             bylaws["arrears"], ledger = draw_arrears(rng, roll, bylaws["kinds"])
+        if has_chair:
+            make_close(rng, bylaws, roll, ballots, motions)
         if stops := contesting(roll, proxies, ballots, ledger, bylaws, motions):
             result = run(*retyped(rng, roll, proxies, ballots), ledger, bylaws, motions)
             check_stop(result, min(stops), *stops[min(stops)], roll)
@@ -524,12 +559,17 @@ def check_meetings(sizes, has_arrears):
     wanted = {*MISTAKES, "offset", "either", "together", *REASONS.values()}
     if not has_arrears:
         wanted -= {SUSPENDED, REASONS["suspended"]}
+    if has_chair:
+        wanted |= {"chair's no", *(f"chair's yes, {end}" for end in ("passes", "fails", "no quorum"))}
+    else:
+        wanted -= {CASTING}
     assert all(seen[each] >= 20 for each in ("passes", "fails", "no quorum")), seen
     assert all(seen[each] >= 10 for each in wanted), seen
     assert seen["stopped"] >= 10, seen
 
 
-check_meetings([1, 3, 4, 6, 9] * 20 + [20_000], has_arrears=False)
+if __name__ == "__main__":
+    check_meetings([1, 3, 4, 6, 9] * 20 + [20_000], has_arrears=False)
 
-# A suspended unit stops no count, so it takes more meetings to see enough stops.
-check_meetings([1, 3, 4, 6, 9] * 30 + [5_000], has_arrears=True)
+    # A suspended unit stops no count, so it takes more meetings to see enough stops.
+    check_meetings([1, 3, 4, 6, 9] * 30 + [5_000], has_arrears=True)
