@@ -79,6 +79,14 @@ pub fn count_motion(bylaws: Bylaws, motion: Motion, votes: [UnitVote]) -> Count 
   claim every check in result.checks { is_tally_of(check, votes) }
   claim (result.outcome is :passed) == every check in result.checks { check.is_met() }
 
+  // Each approval across the whole association has the motion's casting vote, in case it's tied.
+  claim every check in result.checks { carries(check, motion.casting_vote) }
+
+  // The chair's no defeats a tied motion, and so does casting none.
+  claim if is_tied(bylaws, motion, votes) and result.outcome is :passed {
+    motion.casting_vote == :yes
+  }
+
   poll = Poll(votes)
   checks = quorum_checks(bylaws, poll) + approval_checks(bylaws, motion, poll)
   Count { outcome: outcome_after(checks.filter(check => not check.is_met())), checks }
@@ -107,6 +115,46 @@ pub proof fn no_building_is_passed_over(bylaws: Bylaws, motion: Motion, votes: [
   claim if count_motion(bylaws, motion, votes).outcome is :passed {
     not motion.buildings.is_empty() and every building in motion.buildings {
       any entry in votes { entry.building == building and entry.vote.choice() == :yes }
+    }
+  }
+}
+
+pub proof fn the_casting_vote_decides_only_a_tie(
+  bylaws: Bylaws,
+  motion: Motion,
+  votes: [UnitVote],
+) {
+  require not is_tied(bylaws, motion, votes)
+
+  claim count_motion(bylaws, motion, votes).outcome
+    == count_motion(bylaws, Motion { ..motion, casting_vote: none }, votes).outcome
+}
+
+pub proof fn the_casting_vote_adds_nothing(bylaws: Bylaws, motion: Motion, votes: [UnitVote]) {
+  spec checks = count_motion(bylaws, motion, votes).checks
+  spec without = count_motion(bylaws, Motion { ..motion, casting_vote: none }, votes).checks
+  claim checks.size == without.size
+  claim every at, check in checks {
+    check.tally == without[at].tally
+      and check.part() == without[at].part()
+      and check.whole() == without[at].whole()
+  }
+}
+
+// The chair can't defeat what the owners passed, or pass what more of them opposed than supported.
+pub proof fn the_chair_never_overrules_the_owners(
+  bylaws: Bylaws,
+  motion: Motion,
+  votes: [UnitVote],
+) {
+  spec passes = count_motion(bylaws, motion, votes).outcome is :passed
+  claim if count_motion(bylaws, Motion { ..motion, casting_vote: none }, votes).outcome is :passed {
+    passes
+  }
+
+  claim every rule in motion.approvals {
+    if passes and not rule.in_each_building and 2 * rule.needs.numerator >= rule.needs.denominator {
+      power_for(:yes, votes, rule.count, none) >= power_for(:no, votes, rule.count, none)
     }
   }
 }
@@ -143,6 +191,7 @@ fn approval_checks(bylaws: Bylaws, motion: Motion, poll: Poll) -> List<Check> {
   claim is_approved(bylaws, motion, poll.votes) == every check in result { check.is_met() }
   claim result.map(check => check.requirement) == approval_requirements(bylaws, motion)
   claim every check in result { is_tally_of(check, poll.votes) }
+  claim every check in result { carries(check, motion.casting_vote) }
 
   electorate = bylaws.approval_electorate()
   motion.approvals.flat_map(
@@ -162,6 +211,7 @@ fn rule_checks(
     == every check in result { check.is_met() }
   claim result.map(check => check.requirement) == rule_requirements(rule, electorate, buildings)
   claim every check in result { is_tally_of(check, poll.votes) }
+  claim every check in result { carries(check, casting_vote) }
 
   if not rule.in_each_building {
     return [approval_check(rule, electorate, none, poll, casting_vote)]
@@ -223,9 +273,12 @@ spec fn is_satisfied(
   votes: [UnitVote],
   casting_vote: CastingVote?,
 ) -> Bool {
+  if rule.in_each_building {
+    return every building in buildings { approves(rule, electorate, votes, building) }
+  }
+
   if ends_level(rule, electorate, votes) { return casting_vote == :yes }
-  if not rule.in_each_building { return approves(rule, electorate, votes, none) }
-  every building in buildings { approves(rule, electorate, votes, building) }
+  approves(rule, electorate, votes, none)
 }
 
 spec fn approves(
@@ -238,18 +291,18 @@ spec fn approves(
   reaches(rule.needs, yes, measured_against(rule, electorate, votes, building))
 }
 
-// The rule needs more than one half across the whole association, and yes and no each have exactly
-// half of a total that isn't 0.
-spec fn ends_level(rule: ApprovalRule, electorate: Electorate, votes: [UnitVote]) -> Bool {
-  not rule.in_each_building
-    and splits_evenly(
-      rule.needs,
-      measured_against(rule, electorate, votes, none),
-      votes,
-      rule.count,
-    )
+spec fn is_tied(bylaws: Bylaws, motion: Motion, votes: [UnitVote]) -> Bool {
+  any rule in motion.approvals {
+    not rule.in_each_building and ends_level(rule, bylaws.approval_electorate(), votes)
+  }
 }
 
+spec fn ends_level(rule: ApprovalRule, electorate: Electorate, votes: [UnitVote]) -> Bool {
+  splits_evenly(rule.needs, measured_against(rule, electorate, votes, none), votes, rule.count)
+}
+
+// It takes more than one half, and the whole association's yes and no each have exactly half of a
+// total that isn't 0.
 spec fn splits_evenly(needs: Threshold, whole: Int, votes: [UnitVote], measure: Measure) -> Bool {
   needs.comparison is :more_than
     and 2 * needs.numerator == needs.denominator
@@ -336,6 +389,12 @@ spec fn is_tally_of(check: Check, votes: [UnitVote]) -> Bool {
     and check.tally.abstain.units == power_for(:abstain, votes, measure, building)
     and check.tally.suspended.units == power_of(:suspended, votes, measure, building)
     and check.tally.total.units == total_power(votes, measure, building)
+}
+
+spec fn carries(check: Check, casting_vote: CastingVote?) -> Bool {
+  if check.requirement.purpose is :approval(_) and check.requirement.building is none {
+    check.casting_vote == casting_vote
+  }
 }
 
 spec fn is_a_tie(requirement: Requirement, votes: [UnitVote]) -> Bool {
