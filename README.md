@@ -24,7 +24,7 @@ Then, for each motion, it gives the tally, each threshold's margin in shares or 
     Approval  at least 2/3 of all shares   66.65 of 100  missed by 1/60  met at 66.7%
     Approval  more than 1/2 of all units   6 of 9        met by 1.5      met at 66.7%
 
-A motion *turns on* a mistake if making just that mistake gives the older count's outcome. Besides the three above, the older count mishandles joint owners who disagree, and knows nothing of suspended units. "A together with B" means that it takes both, and "A, or B" that either is enough. "Offset by another mistake" means that the counts agree only because mistakes cancel out.
+A motion *turns on* a mistake if making just that mistake gives the older count's outcome. Besides the three above, the older count mishandles joint owners who disagree, and knows nothing of suspended units or the casting vote. "A together with B" means that it takes both, and "A, or B" that either is enough. "Offset by another mistake" means that the counts agree only because mistakes cancel out.
 
 The exit code is 0 for a report, 1 if a file is wrong or the report can't be written, and 2 for a wrong command line.
 
@@ -45,13 +45,14 @@ No CSV cell may hold a line break, even in the header or a column that isn't use
 | `proxies` | `signed_by` (`any_owner` or `all_owners`), `held_by` (`anyone` or `owners`), and optionally `valid_days` and `max_per_holder` |
 | `kinds` | For each kind of motion, rules that must all be met. Each has `count`, `needs` and `of`, which is `cast` (yes and no), `present` (abstentions too) or `roll` (absent units too). With `"in_each_building": true`, each affected building has to meet it separately. |
 | `arrears` | Optional. When a unit loses its vote, as [below](#units-in-arrears). |
+| `casting_vote` | Optional, and `false` if left out. With `true`, the chair may [break a tie](#ties). |
 | `buildings` | Optional. Exactly the roll's buildings, each once, in any order and spelled exactly as there, such as `["East", "West"]`. |
 | `total_shares` | Optional. Exactly what the roll's shares add up to, in quotes and written as a share is, such as `"100"`. |
 
 The count stops if the roll disagrees with `buildings` or `total_shares`. **Without them, these slips go unnoticed:** "Wset" for "West" makes another building, and "E 5" beside "E5" another unit.
 
 **The meeting** is a folder with three files, and arrears.csv too if the bylaws have a rule on arrears.
-- agenda.json has the `date` and the `motions`. Each has an `id`, a `title`, a `kind`, and optionally the `buildings` that it affects, which are otherwise all of them.
+- agenda.json has the `date` and the `motions`. Each has an `id`, a `title`, a `kind`, and optionally the `buildings` that it affects, which are otherwise all of them, and the chair's `casting_vote`.
 - ballots.csv has `motion`, `unit`, `voter` and `choice` (`yes`, `no` or `abstain`).
 - proxies.csv has `unit`, `holder`, `signed_by` (names, with semicolons), and the dates `signed` and `revoked` (blank if it wasn't). With no proxies, keep just the header.
 
@@ -98,6 +99,19 @@ Its [report](sample/arrears/report.txt) lists the suspended units after the summ
       By shares  55   10  0        10      25
       By units   3    1   0        1       1
 
+## Ties
+If the bylaws give `"casting_vote": true`, a motion on the agenda may give the chair's vote as `"yes"` or `"no"`. Any other word stops the count, and so does a casting vote that the bylaws don't allow.
+
+    {"id": "1", "title": "Paint the hall", "kind": "ordinary", "casting_vote": "yes"}
+
+A motion is *tied* if its kind needs more than one half across the whole association, and yes and no each have exactly half of the total that this is measured against. A total of 0 is no tie. Nor is a level vote in one building's approval, or under "at least 1/2".
+
+A tied motion passes on the chair's yes, and fails on a no or with no casting vote. On any other motion the casting vote decides nothing. **A tied motion still needs its quorum, and each approval that isn't tied.** The casting vote has no share and belongs to no unit, so no figure includes it:
+
+              Needs                          Has        Exact margin                   Older count
+    Quorum    more than 1/2 of all shares    90 of 100  met by 40                      met at 90.0%
+    Approval  more than 1/2 of units voting  2 of 4     tied, met by the casting vote  missed at 50.0%
+
 ## What's proved
 The proofs start from the roll, bylaws, agenda, proxies, ballots and ledger as they were read, and end at the findings from which the report is worded. They say what's true of a count that finishes, and not that it will.
 - Each motion on the agenda is counted once, from its own ballots and this meeting's stand-ins. Nothing that the older count answers can change a unit's vote, an exact margin or the exact outcome.
@@ -108,14 +122,16 @@ The proofs start from the roll, bylaws, agenda, proxies, ballots and ledger as t
 - If no owner of such a unit cast a ballot, the stand-in's counts. A unit's yes or no is always on a ballot from one of its owners or its stand-in.
 - No report counts a stand-in's ballot for a unit that also has a stranger's ballot on that motion, and the check for strangers stops no other count.
 - Somebody is a unit's stand-in exactly when they hold a proxy for it that's signed by the owners whom the bylaws require, isn't postdated, replaced, revoked or expired, and is within the limits on who may hold proxies and how many.
-- A motion is checked against each threshold that applies to it, and no other. Each check's figures, verdict and margin are exact for the units' votes. Suspended units leave its total just where the bylaws say so.
+- A motion is checked against each threshold that applies to it, and no other. Each check's figures, verdict and margin are exact for the units' votes, except that the motion's casting vote gives the verdict on just those that are tied. Suspended units leave its total just where the bylaws say so.
 - Exactly two thirds meets "at least 2/3" and fails "more than 2/3", and more support never turns a threshold that was met into a miss.
 - A motion passes exactly when it has a quorum and every approval that its rules ask for, in each affected building where they say so. If it needs the buildings' approval, it can't pass without a yes in each of them.
+- The casting vote never changes the exact outcome of a motion that isn't tied, and is never added to a tally, to what a threshold has or to the total that it's measured against.
+- A tied motion passes only on the chair's yes. The chair can't defeat a motion that would otherwise pass, or pass one that has less yes than no where it needs half or more across the association.
 
 Some steps on either side of the count are proved too.
 - In a roll that's accepted, each row that Python read is one unit, with that row's building and share. No two units or buildings differ only in ways that are ignored in names, such as case. Which ways those are is only tested.
 - No report is printed from a roll that disagrees with the buildings or the total that the bylaws give, and that check stops no roll that agrees.
-- In an agenda that's accepted, each item is one motion, with its kind's rules and the buildings that it affects.
+- In an agenda that's accepted, each item is one motion, with its kind's rules, the buildings that it affects and its own casting vote. None has a casting vote unless the bylaws allow it.
 - A count succeeds only if its whole report was printed.
 
 ## What's checked on every run
@@ -124,10 +140,10 @@ The program stops with no report if either of these is false.
 - An outcome that differs from the older count's has some explanation. So a change to the older count's rules needs a matching change in src/causes.stet, and in test/model.py.
 
 ## What's only tested
-- Reading the files, which includes matching names, refusing a line break in a cell, reading a threshold or an amount of money, stopping if the ledger or its rule is missing, and giving each unit its owners and each motion its ballots. Nothing proves that a good file is accepted.
-- Wording the report, which includes each margin's digits, which column an outcome or a figure goes in, the table of suspended units and where it says "eligible".
+- Reading the files, which includes matching names, refusing a line break in a cell, reading a threshold, an amount of money or a casting vote, stopping if the ledger or its rule is missing, and giving each unit its owners and each motion its ballots. Nothing proves that a good file is accepted.
+- Wording the report, which includes each margin's digits, which column an outcome or a figure goes in, the table of suspended units and where it says "eligible" or "tied".
 - The Python code, and what a motion turns on.
 - Which ballots are listed as set aside, and the reason given for each.
 - Which stranger's ballot, or which disagreement between the roll and the bylaws, an error names.
 
-test/model.py tests these together. It compares both counts' outcomes and figures, what each motion turns on, the suspended units, the ballots set aside and those that stop the count with an independent model, on random meetings of up to 20,000 units, or 5,000 with a ledger. test/growth.py checks that the time grows in step with the numbers of buildings, motions, proxies and charges.
+test/model.py tests these together. It compares both counts' outcomes and figures, what each motion turns on, the suspended units, the ballots set aside and those that stop the count with an independent model, on random meetings of up to 20,000 units, or 5,000 with a ledger. test/ties.py does the same on small, close meetings with casting votes. test/growth.py checks that the time grows in step with the numbers of buildings, motions, proxies and charges.
