@@ -113,26 +113,29 @@ A tied motion passes on the chair's yes, and fails on a no or with no casting vo
     Approval  more than 1/2 of units voting  2 of 4     tied, met by the casting vote  missed at 50.0%
 
 ## What's proved
-The proofs start from the roll, bylaws, agenda, proxies, ballots and ledger as they were read, and end at the findings from which the report is worded. They say what's true of a count that finishes, and not that it will.
+The proofs start from the roll, bylaws, agenda, proxies, ballots and ledger as they were read, and end at the results, before they're worded as a report. They say what's true of a count that finishes, and not that it will.
+
+**They don't prove who is who.** Matching names is only tested, and two spellings that don't match, even "J. R. Smith" and "J.R. Smith", are two people in every rule below. So an owner's ballot can be set aside as a stranger's, and a holder can exceed the limit on proxies with no warning.
 - Each motion on the agenda is counted once, from its own ballots and this meeting's stand-ins. Nothing that the older count answers can change a unit's vote, an exact margin or the exact outcome.
 - A motion's count has one entry for each unit on the roll, with that unit's own share, and only that unit's ballots and charges decide it. The votes in a tally never exceed the ownership, and yes, no, abstain, absent and suspended add up to the whole roll, by shares and by units.
 - A unit loses its vote exactly when its overdue charges exceed the bylaws' amount and the motion isn't exempt. One that has paid all that was due by the meeting never does.
 - On a motion that isn't exempt, no ballot for a suspended unit changes any unit's vote, an exact figure or the exact outcome.
 - Once an owner has cast a ballot for a unit whose vote isn't suspended, the unit's vote is the same as if there were no proxy. It's that owner's own choice, unless another of its owners cast a different one. Then the bylaws' rule for joint owners decides, and the unit abstains if that settles nothing.
-- If no owner of such a unit cast a ballot, the stand-in's counts. A unit's yes or no is always on a ballot from one of its owners or its stand-in.
+- If a unit isn't suspended and none of its owners cast a ballot, its stand-in's ballot counts. A unit's yes or no is always on a ballot from one of its owners or its stand-in.
 - No report counts a stand-in's ballot for a unit that also has a stranger's ballot on that motion, and the check for strangers stops no other count.
 - Somebody is a unit's stand-in exactly when they hold a proxy for it that's signed by the owners whom the bylaws require, isn't postdated, replaced, revoked or expired, and is within the limits on who may hold proxies and how many.
-- A motion is checked against each threshold that applies to it, and no other. Each check's figures, verdict and margin are exact for the units' votes, except that the motion's casting vote gives the verdict on just those that are tied. Suspended units leave its total just where the bylaws say so.
-- Exactly two thirds meets "at least 2/3" and fails "more than 2/3", and more support never turns a threshold that was met into a miss.
+- A motion is checked against each threshold that applies to it, and no other. The figures and the margin are exact. They alone decide whether the threshold is met, unless it's tied and the chair gave a casting vote. Suspended units leave its total just where the bylaws say so.
+- Exactly two thirds meets "at least 2/3" and fails "more than 2/3". More support out of the same total never turns a threshold that was met into a miss. Less opposition can, by undoing a tie that the chair's yes would have decided.
 - A motion passes exactly when it has a quorum and every approval that its rules ask for, in each affected building where they say so. If it needs the buildings' approval, it can't pass without a yes in each of them.
-- The casting vote never changes the exact outcome of a motion that isn't tied, and is never added to a tally, to what a threshold has or to the total that it's measured against.
-- A tied motion passes only on the chair's yes. The chair can't defeat a motion that would otherwise pass, or pass one that has less yes than no where it needs half or more across the association.
+- The casting vote never changes the exact outcome of a motion that isn't tied, and is never added to a tally, to the votes that count toward a threshold, or to the total that they're measured against.
+- A tied motion passes only on the chair's yes. The chair can't defeat a motion that would otherwise pass.
+- Where a motion needs half or more of the association's shares or units, it can't pass with fewer of them voting yes than no, whatever the chair casts.
 
 Some steps on either side of the count are proved too.
-- In a roll that's accepted, each row that Python read is one unit, with that row's building and share. No two units or buildings differ only in ways that are ignored in names, such as case. Which ways those are is only tested.
+- In a roll that's accepted, each row that Python read is one unit, with that row's building and share. No two units or buildings are spelled so alike that they'd match as names, as "West" and "west" would.
 - No report is printed from a roll that disagrees with the buildings or the total that the bylaws give, and that check stops no roll that agrees.
 - In an agenda that's accepted, each item is one motion, with its kind's rules, the buildings that it affects and its own casting vote. None has a casting vote unless the bylaws allow it.
-- A count succeeds only if its whole report was printed.
+- A count succeeds only if its whole report was printed. The exit code that says so is only tested.
 
 ## What's checked on every run
 The program stops with no report if either of these is false.
