@@ -37,3 +37,34 @@ Each of these follows the written rules, but could hurt somebody. Each was tried
 7. **A file that's cut short can go unnoticed.** If ballots.csv ends early, at the end of a row, the sample's motions 3 to 6 get "no quorum". A ledger that ends just before a `paid` date suspends a unit that has paid.
 8. **A misspelled owner's ballot, or one under the wrong unit, is only listed.** `Grace Lui`, or W3 for W2 on Iris Novak's no, passes the sample's motion 3, and the summary gives no hint. README.md warns of both.
 9. **Without `buildings` and `total_shares`, a slip on the roll counts.** "Wset" for W2's building defeats the sample's motion 4, and "E 5" adds a tenth unit. README.md warns of both.
+
+## 2027-01-08, second review, at d929db8
+
+The program hasn't changed since the review above, whose two bugs are still open.
+
+### What was tried
+All of it ran through the built program.
+- The printed margins: 62,000 of them in 2,000 random meetings, against exact fractions. Shares ran from a billionth to four billion, and thresholds had denominators up to 2^63 - 1. All agreed, and nothing panicked.
+- 1,000 new layouts of the samples' CSV files, with shuffled and extra columns, quotes, padding and blank rows. 974 gave the same report. The rest were refused for two columns that were both named by the same blank space.
+- Revoked, replaced and same-day proxies, namesakes, joint owners, Unicode spaces in ids, names in other scripts, other encodings, nulls in JSON and an empty agenda.
+- The Python side: a moved or linked program, Python's environment variables, a csv.py in the working folder, and 24 runs at once. Swapped operands, and one meeting inside another.
+- Size: 15,000 units with 20 motions, proxies, arrears and casting votes took 17 s, and 200,000 units with one motion took 7 s. 2,000 motions, or 8,000 owners of one unit, took about 1 s.
+
+No new bug turned up that changes an outcome. The one below only stops a count that should finish.
+
+### Bugs
+**1. An id that ends in a no-break space doesn't match itself.**
+- Input: in the sample, put U+00A0 after `E5` in both roll.csv and ballots.csv, as when it's pasted from a web page and then copied between sheets.
+- Right answer: the sample's report, since NOTES.md says that ids match exactly, and these are the same byte for byte. That's the report with a plain space in both files, or with U+00A0 on the roll alone.
+- The program: it stops, with `ballots.csv: line 7: unit E5  isn't on the roll`. The unit is there, and copying it from the roll again doesn't help. U+3000 does the same.
+- So does a building. With U+00A0 after every `West` on the roll, in the bylaws and on the agenda, it says `building West isn't listed in bylaws.json`.
+
+### For the owner to decide
+Each of these follows the written rules, but could hurt somebody. Each was tried, on an ordinary motion under the sample's bylaws without `buildings` and `total_shares`, unless it names the sample's own meeting.
+1. **A slip in `signed_by` leaves a withdrawn proxy in force, with no warning.** A (45, Ann) has the proxy `A,Sam,Ann,2026-11-01,`. Sam votes yes, B (35) no and C (20) yes. With `A,Sam,Ann,2026-11-01,2026-11-10` below that row, the motion fails, 20 to 35. If the second row says `Anne`, or nobody, it passes, 65 to 35, and **nothing is listed**. The same happens if only one of two joint owners is on that row, or if `Anne` signs a later proxy to somebody who doesn't vote. Should the report list every proxy row that never took effect?
+2. **A share of `1.250` is read as one and a quarter.** README.md says that floor areas will do, and money that's written this way is refused as ambiguous. With A (`1.250`) voting no and B (`980`) yes, the motion passes, and with `1250` it fails. `total_shares` would catch it.
+3. **The order of proxies.csv can decide a motion.** With `"max_per_holder": 1`, Sam holds A (45) and B (15), both signed on one day, and votes yes for each. C (40) votes no. It passes with A's row first, and fails with B's. The refused ballot is listed, but not that sorting the file would change it.
+4. **A proxy for one's own unit uses up the limit.** With a limit of 1, Ann holds a proxy for A (30), which she owns with Al, and a later one for B (30). She votes yes for both, and C (40) votes no. It fails, since B's is refused. Without the proxy for A, which she doesn't need, it passes.
+5. **Two owners of one name are one person.** If the roll has `John Smith; John Smith` for a father and son, one signature meets `all_owners`, with no warning. With `Jr` on one of them, the proxy is refused.
+6. **A ballot in both joint owners' names is a stranger's.** In the sample, write E4's no on motion 3 as `Elin Berg; Farid Haddad`, just as the roll has it. It's listed as "not an owner of the unit", and the motion passes.
+7. **More spellings look alike and don't match,** which may matter to whoever fixes the first review's bugs: `Ștefan` (U+0218) and `Ştefan` (U+015E), full-width letters and plain ones, and a name with U+2800 or U+FFFC after it, which often show as blank. On Grace Liu's no, each passes the sample's motion 3, and her ballot is listed.
