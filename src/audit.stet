@@ -292,7 +292,7 @@ spec fn is_entitled(ballot: Ballot, on_file: [proxies.Proxy], terms: Terms) -> B
   unit.owners.has(ballot.voter) or any proxy in on_file {
     proxy.unit == ballot.unit
       and proxy.holder == ballot.voter
-      and proxies.is_authorized(proxy, terms)
+      and proxies.is_authorized(proxy, on_file, terms)
   }
 }
 

@@ -26,12 +26,13 @@ pub data StandIns {
 pub data Terms { roll: read Roll, rules: ProxyRules, meeting: Date }
 
 pub fn find_stand_ins(proxies: [Proxy], terms: Terms) -> StandIns {
-  // Every stand-in has a proxy that the owners authorized, and haven't replaced on a later day.
+  // Every stand-in has a proxy that the owners authorized, that none of its rows has revoked, and
+  // that they haven't replaced on a later day.
   claim every unit, holder in result.holders {
     any proxy in proxies {
       proxy.unit == unit
         and proxy.holder == holder
-        and is_authorized(proxy, terms)
+        and is_authorized(proxy, proxies, terms)
         and every other in proxies {
           if other.unit == unit and took_effect(other, terms) { other.signed <= proxy.signed }
         }
@@ -211,7 +212,7 @@ spec fn good_before(end: Int, holder: Text, by_date: [Proxy], terms: Terms) -> I
 
 spec fn is_good(at: Int, by_date: [Proxy], terms: Terms) -> Bool {
   proxy = by_date.get(at) else return false
-  is_authorized(proxy, terms)
+  is_authorized(proxy, by_date, terms)
     and not is_replaced(at, by_date, terms)
     and (terms.rules.held_by is :anyone or owns_a_unit(proxy.holder, terms.roll))
 }
@@ -223,14 +224,25 @@ spec fn is_replaced(at: Int, by_date: [Proxy], terms: Terms) -> Bool {
   }
 }
 
-pub spec fn is_authorized(proxy: Proxy, terms: Terms) -> Bool {
+pub spec fn is_authorized(proxy: Proxy, on_file: [Proxy], terms: Terms) -> Bool {
   took_effect(proxy, terms)
-    and (if proxy.revoked is some(day) { terms.meeting < day } else { true })
+    and not is_revoked(proxy, on_file, terms.meeting)
     and (if terms.rules.valid_days is some(days) {
       time.days_between(proxy.signed, terms.meeting) <= days
     } else {
       true
     })
+}
+
+// Any of a proxy's rows can revoke it, wherever that row is and whoever signed it.
+spec fn is_revoked(proxy: Proxy, on_file: [Proxy], meeting: Date) -> Bool {
+  any row in on_file {
+    row.unit == proxy.unit
+      and row.holder == proxy.holder
+      and row.signed == proxy.signed
+      and row.revoked is some(day)
+      and day <= meeting
+  }
 }
 
 spec fn took_effect(proxy: Proxy, terms: Terms) -> Bool {

@@ -89,7 +89,11 @@ def draw_records(rng, size, motions):
         holders = [pick(people[:3] + ["Pat"]) for _ in range(pick([0, 1, 2]))]
         for holder in holders:
             signers = pick([owners, owners, owners[:1], [holder]])
-            proxies.append((unit, holder, signers, pick(days), pick([None] * 8 + days)))
+            signed = pick(days)
+            proxies.append((unit, holder, signers, signed, pick([None] * 8 + days)))
+            if rng.random() < 0.2:  # A revocation on a row of its own.
+                signers = pick([owners, owners[:1], ["Pat"], []])
+                proxies.append((unit, holder, signers, pick([signed] * 9 + days), pick(days)))
         for motion in motions:
             for voter in dict.fromkeys(owners + holders + [pick(people)]):
                 if rng.random() < 0.6:
@@ -171,9 +175,21 @@ def is_reduced(check, bylaws):
     return "arrears" in bylaws and bylaws["arrears"][field]
 
 
+def share_revocations(proxies):
+    """Rows with the same unit, holder and signing date get the earliest that any of them gives."""
+    given = defaultdict(list)
+    for unit, holder, _, signed, revoked in proxies:
+        if revoked:
+            given[unit, holder, signed].append(revoked)
+    return [
+        (unit, holder, signers, signed, min(given[unit, holder, signed], default=None))
+        for unit, holder, signers, signed, _ in proxies
+    ]
+
+
 def stand_ins(roll, proxies, rules):
     latest = {}
-    for line, (unit, holder, signers, signed, revoked) in enumerate(proxies):
+    for line, (unit, holder, signers, signed, revoked) in enumerate(share_revocations(proxies)):
         enough = any if rules["signed_by"] == "any_owner" else all
         if enough(owner in signers for owner in roll[unit][3]) and signed <= TODAY:
             latest[unit] = max(latest.get(unit, ()), (signed, line, unit, holder, revoked))
@@ -194,7 +210,8 @@ def defects(roll, proxies, rules):
     enough = any if rules["signed_by"] == "any_owner" else all
     all_owners = {owner for *_, owners in roll for owner in owners}
     found, taken = {}, set()
-    for unit, holder, signers, signed, revoked in sorted(proxies, key=lambda row: row[3])[::-1]:
+    by_date = sorted(share_revocations(proxies), key=lambda row: row[3])
+    for unit, holder, signers, signed, revoked in reversed(by_date):
         faults = {
             "unsigned": not enough(owner in signers for owner in roll[unit][3]),
             "postdated": signed > TODAY,
