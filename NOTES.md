@@ -18,6 +18,7 @@
 12. Yes, no, abstain, absent and suspended add up to the whole roll, by shares and by units.
 13. The casting vote never changes the exact outcome of a motion that isn't tied.
 14. The casting vote is never added to a tally, or to what a threshold has.
+15. A proxy that any of its rows revokes by the meeting's day never gives a vote.
 
 ## Other rules
 - The older count keeps its six mistakes. It rounds to a tenth of a percent, treats abstentions one way whatever the bylaws say, takes any proxy on file even when the owner voted too, lets the first joint owner's ballot stand for the unit, counts as though nobody owed anything, and counts as though the chair had cast no vote. Only the fifth gives a suspended unit a vote, or puts it back in a total.
@@ -40,6 +41,6 @@
 - An unknown unit, motion, kind, building or JSON field stops the count, and so does a second ballot from one person for the same unit and motion.
 - A unit's latest properly signed proxy replaces its earlier ones, and revoking it doesn't revive them. Of two signed on one day, the one further down the file is the later.
 - A proxy is good from the day it's signed through `valid_days` days later. One that's revoked on the day of the meeting doesn't count.
-- If several of one holder's proxies for a unit were refused, one reason is shown, which is that of the one signed last.
+- If several of one holder's proxies for a unit were refused, one reason is shown, which is that of the one signed last. So a revoked proxy whose last row is badly signed is listed as lacking a signature.
 - A holder who is over the limit keeps the earliest proxies. One that an owner overrides, or that's for a suspended unit, still counts toward the limit.
 - The older count is given the same checked records as the exact one, so the spelling of a name never makes them differ.

@@ -56,6 +56,8 @@ The count stops if the roll disagrees with `buildings` or `total_shares`. **With
 - ballots.csv has `motion`, `unit`, `voter` and `choice` (`yes`, `no` or `abstain`).
 - proxies.csv has `unit`, `holder`, `signed_by` (names, with semicolons), and the dates `signed` and `revoked` (blank if it wasn't). With no proxies, keep just the header.
 
+A revocation may be on a row of its own. Rows with the same unit, holder and signing date share the earliest revocation that any of them gives, whatever their order or signers. A row with another signing date is another proxy.
+
 A *stranger* to a unit neither owns it nor holds any proxy filed for it, good or refused. If a stand-in's ballot would be a unit's vote, and a stranger also cast one for that unit on that motion, the count stops, since the stranger may be an owner whose name was mistyped. The error gives the first such ballot in the file.
 
 Anywhere else, a stranger's ballot is set aside and listed. **A misspelled owner's ballot is lost there, so the tellers must read the list.**
@@ -124,6 +126,7 @@ The proofs start from the roll, bylaws, agenda, proxies, ballots and ledger as t
 - If a unit isn't suspended and none of its owners cast a ballot, its stand-in's ballot counts. A unit's yes or no is always on a ballot from one of its owners or its stand-in.
 - No report counts a stand-in's ballot for a unit that also has a stranger's ballot on that motion, and the check for strangers stops no other count.
 - Somebody is a unit's stand-in exactly when they hold a proxy for it that's signed by the owners whom the bylaws require, isn't postdated, replaced, revoked or expired, and is within the limits on who may hold proxies and how many.
+- A proxy that any of its rows revokes by the meeting's day never gives a vote.
 - A motion is checked against each threshold that applies to it, and no other. The figures and the margin are exact. They alone decide whether the threshold is met, unless it's tied and the chair gave a casting vote. Suspended units leave its total just where the bylaws say so.
 - Exactly two thirds meets "at least 2/3" and fails "more than 2/3". More support out of the same total never turns a threshold that was met into a miss. Less opposition can, by undoing a tie that the chair's yes would have decided.
 - A motion passes exactly when it has a quorum and every approval that its rules ask for, in each affected building where they say so. If it needs the buildings' approval, it can't pass without a yes in each of them.

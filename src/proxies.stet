@@ -7,6 +7,11 @@ import ./roll { Roll }
 
 pub data Proxy { unit: Text, holder: Text, signers: List<Text>, signed: Date, revoked: Date? }
 
+// Rows that agree in these are about one proxy.
+type Grant = (Text, Text, Date)
+
+fn Proxy.grant(self) -> Grant { (@unit, @holder, @signed) }
+
 pub table Defect | reason: Str {
   unsigned       | "the proxy lacks an owner's signature"
   postdated      | "the proxy was signed after the meeting"
@@ -60,6 +65,7 @@ fn judge_in_order(by_date: [Proxy], terms: Terms) -> StandIns {
   claim are_stand_ins(result.holders, by_date, terms)
 
   latest = find_latest(by_date, terms)
+  revoked = find_revoked(by_date, terms.meeting)
   owners = all_owners(terms.roll)
   var stand_ins = StandIns {}, held = Map<Text, Int>()
   for at, proxy in by_date {
@@ -82,7 +88,7 @@ fn judge_in_order(by_date: [Proxy], terms: Terms) -> StandIns {
     }
 
     defect = signing_defect(proxy, terms)
-      else lapse(proxy, terms, is_latest: latest.get(proxy.unit) == at)
+      else lapse(proxy, terms, revoked, is_latest: latest.get(proxy.unit) == at)
       else holder_defect(terms.rules, owners.has(proxy.holder), held.get(proxy.holder) else 0)
     prove is_accepted(at, by_date, terms) == (defect is none)
 
@@ -122,6 +128,15 @@ fn find_latest(by_date: [Proxy], terms: Terms) -> Map<Text, Int> {
   latest
 }
 
+fn find_revoked(proxies: [Proxy], meeting: Date) -> Set<Grant> {
+  claim every proxy in proxies {
+    result.has(proxy.grant()) == is_revoked(proxy, proxies, meeting)
+  }
+
+  revoking = proxies.filter(row => row.revoked is some(day) and day <= meeting)
+  Set.of(revoking.map(row => row.grant()))
+}
+
 fn all_owners(roll: Roll) -> Set<Text> {
   claim every name: Text { result.has(name) == owns_a_unit(name, roll) }
 
@@ -141,9 +156,9 @@ fn signing_defect(proxy: Proxy, terms: Terms) -> Defect? {
   if proxy.signed > terms.meeting { :postdated } else { none }
 }
 
-fn lapse(proxy: Proxy, terms: Terms, is_latest: Bool) -> Defect? {
+fn lapse(proxy: Proxy, terms: Terms, revoked: Set<Grant>, is_latest: Bool) -> Defect? {
   if not is_latest { return :replaced }
-  if proxy.revoked is some(day) and day <= terms.meeting { return :revoked }
+  if revoked.has(proxy.grant()) { return :revoked }
 
   age = time.days_between(proxy.signed, terms.meeting)
   if terms.rules.valid_days is some(days) and age > days { :expired } else { none }

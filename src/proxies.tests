@@ -39,6 +39,17 @@ test "a proxy can be revoked up to the day of the meeting" {
   expect judged(lenient, ["2,Cy,Bo,2027-03-01,2027-04-01"]) == "2 Cy"
 }
 
+test "a revocation reaches just the rows with its unit, holder and signing date" {
+  (revocation, expected) = each(
+    ("2,CY,,2027-03-01,2027-03-10", "2 Cy revoked"),
+    ("2,Cy,,2027-03-01,2027-04-01", "2 Cy, 2 Cy unsigned"),
+    ("2,Cy,,2027-02-28,2027-03-10", "2 Cy, 2 Cy unsigned"),
+    ("2,Al,,2027-03-01,2027-03-10", "2 Cy, 2 Al unsigned"),
+    ("3,Cy,,2027-03-01,2027-03-10", "2 Cy, 3 Cy unsigned"),
+  )
+  expect judged(lenient, [revocation, "2,Cy,Bo,2027-03-01,"]) == expected
+}
+
 test "the latest proxy replaces the others" {
   first = "2,Cy,Bo,2027-03-01,"
   expect judged(lenient, ["2,Pat,Bo,2027-03-02,", first]) == "2 Pat, 2 Cy replaced"
