@@ -2,7 +2,7 @@
 """Checks the built program's whole report against a plain model in fractions.
 
 It runs many small random meetings, and then one with more units than any real association has.
-It does so with no rule on arrears, and again with a rule and a ledger. ties.py uses the same model.
+These have no rule on arrears. arrears.py and ties.py use the same model.
 """
 
 import csv
@@ -586,7 +586,4 @@ def check_meetings(sizes, has_arrears, has_chair=False):
 
 
 if __name__ == "__main__":
-    check_meetings([1, 3, 4, 6, 9] * 20 + [20_000], has_arrears=False)
-
-    # A suspended unit stops no count, so it takes more meetings to see enough stops.
-    check_meetings([1, 3, 4, 6, 9] * 30 + [5_000], has_arrears=True)
+    check_meetings([1, 3, 4, 6, 9] * 40 + [20_000], has_arrears=False)
