@@ -1029,3 +1029,43 @@ test "a revocation is honored whoever signs it, but only for its own proxy" with
       """)
   })
 }
+
+test "a holder or an owner is the same person with a space left out" with scenarios {
+  with_sample(() => {
+    write_plain_meeting(
+      units: ["A,Main,30,Ann", "B,Main,30,Bo", "C,Main,40,Grace De Luca"],
+      proxies: ["A,J. R. Smith,Ann,2026-11-01,", "B,J.R. Smith,Bo,2026-11-02,"],
+      ballots: ["1,A,J. R. Smith,yes", "1,B,J.R. Smith,yes", "1,C,Grace DeLuca,no"],
+    )
+    amend("bylaws.json", `"anyone"`, `"anyone", "max_per_holder": 1`)
+    expect run_count() == reported("""
+      Meeting of 2026-11-18: 3 units, with shares that total 100
+
+      Motion  Title               Exact count  Older count  Turns on
+      1       Change the manager  fails        passes       a wrongly counted proxy
+
+      Motion 1, Change the manager (ordinary): fails
+                   Yes  No  Abstain  Absent
+        By shares  30   40  0        30
+        By units   1    1   0        1
+
+                  Needs                           Has        Exact margin  Older count
+        Quorum    more than 1/2 of all shares     70 of 100  met by 20     met at 100.0%
+        Approval  more than 1/2 of shares voting  30 of 70   missed by 5   met at 60.0%
+
+        Set aside  Voter        Ballot  Why
+        Unit B     J. R. Smith  yes     the holder has too many proxies
+      """)
+  })
+}
+
+test "a roll with two units that differ only by a space is refused" with scenarios {
+  with_sample(() => {
+    write_plain_meeting(
+      units: ["E5,Main,40,Ann", "E6,Main,20,Bo", "E 5,Main,40,Ann"],
+      proxies: [],
+      ballots: ["1,E5,Ann,yes", "1,E6,Bo,no"],
+    )
+    expect run_count() == stopped("roll.csv: line 4: unit E 5 is listed twice")
+  })
+}
