@@ -53,6 +53,22 @@ test "nothing invisible changes a name, wherever it is" (which: u8, place: u8, m
   expect is_one_person(name, chars.map(c => "{c}").join(""))
 }
 
+test "spaces never count in a name, which keeps its first spelling" (
+  which: u8,
+  gaps: List<(u8, u8)>,
+) {
+  name = names[Int(which) % names.size]
+  spaces = chars_that_are("White_Space")
+  var chars = unicode.nfd(name).replace(" ", "").char_list()
+  for (place, style) in gaps {
+    chars.insert(Int(place) % (chars.size + 1), spaces[Int(style) % spaces.size])
+  }
+
+  var people = People()
+  expect people.identify(name, 1) == name
+  expect people.identify(chars.map(c => "{c}").join(""), 2) == name
+}
+
 test "what can't be seen is no name, and no word of one" {
   for mark in chars_that_are(each("Default_Ignorable_Code_Point", "Cc", "White_Space")) {
     expect is_one_person("Ann Lee", "{mark} Ann {mark} Lee{mark}")

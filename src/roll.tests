@@ -32,6 +32,16 @@ test "a bad row is refused, with its line" {
   expect roll_of("1,East,1,Ann\n{row}") fails BadLine { line: 3, reason }
 }
 
+test "a space anywhere in an id makes no other unit or building" {
+  (at, space) = (each(1..4), each(" ", "\t", "\u{a0}", "\u{3000}"))
+  spaced = "{"East"[..at]}{space}{"East"[at..]}"
+  (row, reason) = each(
+    ("{spaced},West,1,Bo", "unit {spaced} is listed twice"),
+    ("2,{spaced},1,Bo", "building {spaced} is spelled differently on line 2, as East"),
+  )
+  expect roll_of("East,East,1,Ann\n{row}") fails BadLine { line: 3, reason }
+}
+
 test "a share that can't be held exactly is refused" {
   share = each("0", "-1", "", "NaN", "1/3", "5%", "0.3333333333", "99999999999999999999")
   expect roll_of("1,East,{share},Ann") fails BadLine { line: 2, .. }

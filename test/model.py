@@ -438,8 +438,14 @@ def write_csv(name, header, rows):
 
 def retyped(rng, roll, proxies, ballots):
     """The same records, with each name in any case and spacing. The model sees one spelling."""
+    written = set()
 
     def name(text):
+        if text in written:  # The report keeps the words of the first spelling.
+            letters = text.replace(" ", "")
+            text = "".join(letter + rng.choice(["", "", "", " "]) for letter in letters)
+        else:
+            written.add(text)
         text = rng.choice([text, text.upper(), text.lower(), unicodedata.normalize("NFD", text)])
         text = text.replace(" ", rng.choice([" ", "  ", "\t", "\N{NO-BREAK SPACE}"]))
         return rng.choice(["", " "]) + text + rng.choice(["", " "])
