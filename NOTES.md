@@ -19,6 +19,7 @@
 13. The casting vote never changes the exact outcome of a motion that isn't tied.
 14. The casting vote is never added to a tally, or to what a threshold has.
 15. A proxy that any of its rows revokes by the meeting's day never gives a vote.
+16. Spaces in a name never change a count.
 
 ## Other rules
 - The older count keeps its six mistakes. It rounds to a tenth of a percent, treats abstentions one way whatever the bylaws say, takes any proxy on file even when the owner voted too, lets the first joint owner's ballot stand for the unit, counts as though nobody owed anything, and counts as though the chair had cast no vote. Only the fifth gives a suspended unit a vote, or puts it back in a total.
@@ -33,7 +34,7 @@
 - Shares are above 0, have at most 9 decimal places and total at most four billion. Any other roll is refused, and never rounded.
 - Money that's written with a third decimal place is refused even if that's 0, since "1.500" may mean fifteen hundred.
 - Suspended units are listed even if every motion is exempt.
-- Names match whatever their case, spacing, invisible characters and style of hyphen or apostrophe. Accents count, but the dot on an i doesn't.
+- Names match whatever their case, spaces, invisible characters and style of hyphen or apostrophe. Accents count, but the dot on an i doesn't. The report prints a name as it was first written, with one plain space between its words.
 - The ids of units, buildings and motions match exactly. A roll is refused if two of its units, or two of its buildings, would match as names do.
 - A mistake within the roll, such as "west" beside "West", is reported before any disagreement with the bylaws.
 - A CSV cell with a space outside its quotes is refused.

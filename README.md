@@ -35,6 +35,8 @@ No CSV cell may hold a line break, even in the header or a column that isn't use
 
 **The roll** is CSV, with the columns `unit`, `building`, `share` and `owners`. Semicolons separate joint owners. Shares needn't total 100, so floor areas will do, and three equal thirds can be written as 1, 1 and 1.
 
+Case and spaces never count in a name, so "Grace DeLuca" is "Grace De Luca". A roll is refused if two of its units or buildings match in that way, as "E 5" and "E5" do.
+
 **The bylaws** are JSON.
 
 | Field | Value |
@@ -49,7 +51,7 @@ No CSV cell may hold a line break, even in the header or a column that isn't use
 | `buildings` | Optional. Exactly the roll's buildings, each once, in any order and spelled exactly as there, such as `["East", "West"]`. |
 | `total_shares` | Optional. Exactly what the roll's shares add up to, in quotes and written as a share is, such as `"100"`. |
 
-The count stops if the roll disagrees with `buildings` or `total_shares`. **Without them, these slips go unnoticed:** "Wset" for "West" makes another building, and "E 5" beside "E5" another unit.
+The count stops if the roll disagrees with `buildings` or `total_shares`. **Without them, these slips go unnoticed:** "Wset" for "West" makes another building, and "E-5" beside "E5" another unit.
 
 **The meeting** is a folder with three files, and arrears.csv too if the bylaws have a rule on arrears.
 - agenda.json has the `date` and the `motions`. Each has an `id`, a `title`, a `kind`, and optionally the `buildings` that it affects, which are otherwise all of them, and the chair's `casting_vote`.
@@ -117,7 +119,7 @@ A tied motion passes on the chair's yes, and fails on a no or with no casting vo
 ## What's proved
 The proofs start from the roll, bylaws, agenda, proxies, ballots and ledger as they were read, and end at the results, before they're worded as a report. They say what's true of a count that finishes, and not that it will.
 
-**They don't prove who is who.** Matching names is only tested, and two spellings that don't match, even "J. R. Smith" and "J.R. Smith", are two people in every rule below. So an owner's ballot can be set aside as a stranger's, and a holder can exceed the limit on proxies with no warning.
+**They don't prove who is who.** Matching names is only tested, and two spellings that don't match, even "J. R. Smith" and "J R Smith", are two people in every rule below. So an owner's ballot can be set aside as a stranger's, and a holder can exceed the limit on proxies with no warning.
 - Each motion on the agenda is counted once, from its own ballots and this meeting's stand-ins. Nothing that the older count answers can change a unit's vote, an exact margin or the exact outcome.
 - A motion's count has one entry for each unit on the roll, with that unit's own share, and only that unit's ballots and charges decide it. The votes in a tally never exceed the ownership, and yes, no, abstain, absent and suspended add up to the whole roll, by shares and by units.
 - A unit loses its vote exactly when its overdue charges exceed the bylaws' amount and the motion isn't exempt. One that has paid all that was due by the meeting never does.

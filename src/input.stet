@@ -17,7 +17,7 @@ pub fn People.identify(edit self, name: Str, line: Int) -> Text {
   @spellings.get_or_insert(key, unicode.words(name).join(" "))
 }
 
-// Two texts have the same key if a reader would take them for the same spelling. Case, spacing,
+// Two texts have the same key if a reader would take them for the same spelling. Case, spaces,
 // invisible characters and the style of a hyphen or an apostrophe don't count, but accents do.
 pub fn spelling_key(text: Str) -> Text {
   var plain = ""
@@ -26,12 +26,11 @@ pub fn spelling_key(text: Str) -> Text {
   }
 
   // Turkish pairs ı with I and i with İ, which `name_key` doesn't know.
-  unicode.name_key(plain.words().list().join(" ")).replace("ı", "i").replace("i\u{307}", "i")
+  unicode.name_key(plain).replace("ı", "i").replace("i\u{307}", "i")
 }
 
 fn plain_char(c: Char) -> Char? {
-  if c.is_space() { return ' ' }
-  if unicode.is_default_ignorable(c) { return none }
+  if c.is_space() or unicode.is_default_ignorable(c) { return none }
   if c is '‘' | '’' | 'ʼ' | '´' | '`' { return '\'' }
 
   match unicode.category(c) {

@@ -4,7 +4,7 @@ const names: List<Text> = [
   "Mary-Ann O'Neill",
   "René Lee",
   "Rene Lee",
-  "Renel Ee",
+  "Lee Rene",
   "İpek Yılmaz",
   "Jon Weiß",
   "Νίκος Παππάς",

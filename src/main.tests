@@ -224,9 +224,10 @@ test "ditto marks in a column of notes don't swallow a row" with scenarios {
 test "a slip on the roll doesn't change the ownership" with scenarios {
   (from, to, message) = each(
     ("W1,West", "W1,Wset", "line 7: building Wset isn't listed in bylaws.json"),
+    ("W1,", "E 5,East,10.05,Grace Liu\nW1,", "line 7: unit E 5 is listed twice"),
     (
       "W1,",
-      "E 5,East,10.05,Grace Liu\nW1,",
+      "E-5,East,10.05,Grace Liu\nW1,",
       "the shares add up to 110.05, but bylaws.json gives a total of 100",
     ),
   )
