@@ -1070,3 +1070,74 @@ test "a roll with two units that differ only by a space is refused" with scenari
     expect run_count() == stopped("roll.csv: line 4: unit E 5 is listed twice")
   })
 }
+
+test "a ballot may name both owners, as the roll does" with scenarios {
+  with_sample(() => {
+    amend("m/ballots.csv", "3,E4,Elin Berg", "3,E4,Elin Berg; Farid Haddad")
+    expect run_count() == CommandResult { stdout: sample_report }
+  })
+}
+
+test "each name on a ballot is judged by itself" with scenarios {
+  with_sample(() => {
+    write_plain_meeting(
+      units: ["A,Main,40,Elin Berg; Farid Haddad", "B,Main,35,Bo", "C,Main,25,Cy; Di; Ed"],
+      proxies: ["A,Sam,Elin Berg; Farid Haddad,2026-11-01,"],
+      ballots: [
+        "1,A,Sam,yes",
+        "1,A,Elin Berg; Farid Haddad,no",
+        "1,B,Bo,yes",
+        "2,A,Farid Haddad; farid haddad;,no",
+        "2,B,Bo; Max,yes",
+        "2,C,Di; Cy,yes",
+        "2,C,Ed,no",
+      ],
+    )
+    amend("bylaws.json", "unanimous", "majority")
+    amend("m/agenda.json", "]", `, {"id": "2", "title": "Paint the hall", "kind": "ordinary"}]`)
+    expect run_count() == reported("""
+      Meeting of 2026-11-18: 3 units, with shares that total 100
+
+      Motion  Title               Exact count  Older count  Turns on
+      1       Change the manager  fails        passes       a wrongly counted proxy
+      2       Paint the hall      passes       passes
+
+      Motion 1, Change the manager (ordinary): fails
+                   Yes  No  Abstain  Absent
+        By shares  35   40  0        25
+        By units   1    1   0        1
+
+                  Needs                           Has        Exact margin   Older count
+        Quorum    more than 1/2 of all shares     75 of 100  met by 25      met at 115.0%
+        Approval  more than 1/2 of shares voting  35 of 75   missed by 2.5  met at 65.2%
+
+        Set aside  Voter  Ballot  Why
+        Unit A     Sam    yes     an owner's own ballot overrides the proxy
+
+      Motion 2, Paint the hall (ordinary): passes
+                   Yes  No  Abstain  Absent
+        By shares  60   40  0        0
+        By units   2    1   0        0
+
+                  Needs                           Has         Exact margin  Older count
+        Quorum    more than 1/2 of all shares     100 of 100  met by 50     met at 100.0%
+        Approval  more than 1/2 of shares voting  60 of 100   met by 10     met at 60.0%
+
+        Set aside  Voter  Ballot  Why
+        Unit B     Max    yes     not an owner of the unit, and has no proxy for it
+        Unit C     Ed     no      the owners disagree, and the unit votes yes
+      """)
+  })
+}
+
+test "a proxy that names two holders stops the count" with scenarios {
+  with_sample(() => {
+    write_plain_meeting(
+      units: ["A,Main,60,Ann", "B,Main,40,Bo"],
+      proxies: ["A,Sam; Tia,Ann,2026-11-01,"],
+      ballots: ["1,A,Sam; Tia,yes", "1,B,Bo,no"],
+    )
+    expect run_count()
+      == stopped("m/proxies.csv: line 2: the holder must be one name, with no semicolon")
+  })
+}
