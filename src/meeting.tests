@@ -88,3 +88,45 @@ test "a bad ballot is refused, with its line" {
   )
   expect meeting_of([`"kind": "plain"`], "A,1,Ann,yes\n{row}") fails BadLine { line: 3, reason }
 }
+
+// What may stand between a voter's semicolons, and the person whom it names.
+table Entry | typed: Str    | voter: Str? {
+  ann       | "Ann"         | "Ann"
+  ann_again | " A NN\u{a0}" | "Ann"
+  bo        | "bo"          | "Bo"
+  stranger  | " Max Roy"    | "Max Roy"
+  empty     | ""            | none
+  spaces    | " \u{3000}"   | none
+}
+
+data DrawnRow { first: Entry, rest: List<Entry>, is_east: Bool, choice: Choice }
+
+test "a row is one ballot from each of its names, in order and on its line" (rows: [DrawnRow; 2]) {
+  var text = "", expected = List<Ballot>(), mistakes = List<BadLine>()
+  for at, row in rows {
+    (line, entries) = (at + 2, [row.first] + row.rest)
+    unit = if row.is_east { "1" } else { "2" }
+    text.add("A,{unit},{entries.map(entry => entry.typed).join(";")},{row.choice.name}\n")
+
+    var voters = List<Text>()
+    for entry in entries {
+      if entry.voter is some(voter) { voters.push_unique(voter) }
+    }
+
+    if voters.is_empty() { mistakes.push(BadLine { line, reason: "a name is blank" }) }
+    for voter in voters {
+      if expected.any(ballot => ballot.unit == unit and ballot.voter == voter) {
+        reason = "{voter} has already voted for unit {unit} on this motion"
+        mistakes.push(BadLine { line, reason })
+      }
+
+      expected.push(Ballot { unit, voter, choice: row.choice, line })
+    }
+  }
+
+  if mistakes.first() is some(BadLine { line, reason }) {
+    expect meeting_of([`"kind": "plain"`], text) fails BadLine { line, reason }
+  } else {
+    expect meeting_of([`"kind": "plain"`], text).motions["A"].ballots == expected
+  }
+}

@@ -83,3 +83,11 @@ test "a bad row is refused, with its line" {
 
   expect judged(lenient, ["2,Cy"]) fails BadLine { line: 2, .. }
 }
+
+test "a semicolon anywhere in a holder is refused" {
+  holder = "{each("", "Cy")};{each("", " ", "Cy", " Al")}"
+  expect judged(lenient, ["3,Al,Cy,2027-03-01,", "2,{holder},Bo,2027-03-01,"]) fails BadLine {
+    line: 3,
+    reason: "the holder must be one name, with no semicolon",
+  }
+}

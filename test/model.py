@@ -17,7 +17,7 @@ from collections import Counter, defaultdict, namedtuple
 from datetime import date, timedelta
 from decimal import Decimal
 from fractions import Fraction
-from itertools import combinations
+from itertools import combinations, groupby
 from pathlib import Path
 
 TODAY = date(2027, 3, 31)
@@ -99,7 +99,11 @@ def draw_records(rng, size, motions):
                 if rng.random() < 0.6:
                     ballots.append((motion, unit, voter, pick(["yes"] * 4 + ["no", "abstain"])))
     rng.shuffle(proxies)
+
+    # Some of a unit's ballots stay side by side, so that they can share a row.
+    places = defaultdict(rng.random)
     rng.shuffle(ballots)
+    ballots.sort(key=lambda ballot: places[ballot[:2], rng.randrange(2)])
     return roll, proxies, ballots
 
 
@@ -408,14 +412,14 @@ def model(roll, proxies, ballots, ledger, bylaws, motions):
 
 
 def contesting(roll, proxies, ballots, ledger, bylaws, motions):
-    """The strangers' ballots that stop the count, by line."""
+    """The strangers' ballots that stop the count, by position."""
     holders = stand_ins(roll, proxies, bylaws["proxies"])
     on_file = {(unit, holder) for unit, holder, *_ in proxies}
     cast = {(motion, unit, voter) for motion, unit, voter, _ in ballots}
     suspended = {each["id"]: suspended_units(ledger, bylaws, each["kind"]) for each in motions}
     return {
-        line: (unit, voter)
-        for line, (motion, unit, voter, _) in enumerate(ballots, 2)
+        at: (unit, voter)
+        for at, (motion, unit, voter, _) in enumerate(ballots)
         if (motion, unit, holders.get(unit)) in cast
         and not any((motion, unit, owner) in cast for owner in roll[unit][3])
         and (unit, voter) not in on_file
@@ -434,6 +438,15 @@ def write_csv(name, header, rows):
         writer.writerow(header.split())
         for row in rows:
             writer.writerow(";".join(cell) if isinstance(cell, list) else cell for cell in row)
+
+
+def in_rows(ballots):
+    """Neighbors that differ only in the voter are written on one row."""
+    runs = groupby(ballots, key=lambda ballot: (ballot[0], ballot[1], ballot[3]))
+    return [
+        (motion, unit, [voter for _, _, voter, _ in run], choice)
+        for (motion, unit, choice), run in runs
+    ]
 
 
 def retyped(rng, roll, proxies, ballots):
@@ -456,7 +469,7 @@ def retyped(rng, roll, proxies, ballots):
     return (
         [(unit, building, share, names(owners)) for unit, building, share, owners in roll],
         [(unit, name(holder), names(signers), *dates) for unit, holder, signers, *dates in proxies],
-        [(motion, unit, name(voter), choice) for motion, unit, voter, choice in ballots],
+        [(motion, unit, names(voters), choice) for motion, unit, voters, choice in in_rows(ballots)],
     )
 
 
@@ -564,11 +577,12 @@ def check_meetings(sizes, has_arrears, has_chair=False):
             make_close(rng, bylaws, roll, ballots, motions)
         if stops := contesting(roll, proxies, ballots, ledger, bylaws, motions):
             result = run(*retyped(rng, roll, proxies, ballots), ledger, bylaws, motions)
-            check_stop(result, min(stops), *stops[min(stops)], roll)
+            line = 1 + len(in_rows(ballots[: min(stops) + 1]))
+            check_stop(result, line, *stops[min(stops)], roll)
             seen["stopped"] += 1
 
         # Once the tellers strike out just those ballots, there has to be a report.
-        kept = [ballot for line, ballot in enumerate(ballots, 2) if line not in stops]
+        kept = [ballot for at, ballot in enumerate(ballots) if at not in stops]
         records = roll, proxies, kept
         result = run(*retyped(rng, *records), ledger, bylaws, motions)
         printed = read_report(result)
