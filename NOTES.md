@@ -20,6 +20,7 @@
 14. The casting vote is never added to a tally, or to what a threshold has.
 15. A proxy that any of its rows revokes by the meeting's day never gives a vote.
 16. Spaces in a name never change a count.
+17. A ballot in several names counts just as a row for each would.
 
 ## Other rules
 - The older count keeps its six mistakes. It rounds to a tenth of a percent, treats abstentions one way whatever the bylaws say, takes any proxy on file even when the owner voted too, lets the first joint owner's ballot stand for the unit, counts as though nobody owed anything, and counts as though the chair had cast no vote. Only the fifth gives a suspended unit a vote, or puts it back in a total.

@@ -55,8 +55,8 @@ The count stops if the roll disagrees with `buildings` or `total_shares`. **With
 
 **The meeting** is a folder with three files, and arrears.csv too if the bylaws have a rule on arrears.
 - agenda.json has the `date` and the `motions`. Each has an `id`, a `title`, a `kind`, and optionally the `buildings` that it affects, which are otherwise all of them, and the chair's `casting_vote`.
-- ballots.csv has `motion`, `unit`, `voter` and `choice` (`yes`, `no` or `abstain`).
-- proxies.csv has `unit`, `holder`, `signed_by` (names, with semicolons), and the dates `signed` and `revoked` (blank if it wasn't). With no proxies, keep just the header.
+- ballots.csv has `motion`, `unit`, `voter` and `choice` (`yes`, `no` or `abstain`). A voter may be several names with semicolons, which is one ballot from each, in that order. Blank and repeated names are skipped, but one must be left.
+- proxies.csv has `unit`, `holder` (one name, so a semicolon stops the count), `signed_by` (names, with semicolons), and the dates `signed` and `revoked` (blank if it wasn't). With no proxies, keep just the header.
 
 A revocation may be on a row of its own. Rows with the same unit, holder and signing date share the earliest revocation that any of them gives, whatever their order or signers. A row with another signing date is another proxy.
 
@@ -148,7 +148,7 @@ The program stops with no report if either of these is false.
 - An outcome that differs from the older count's has some explanation. So a change to the older count's rules needs a matching change in src/causes.stet, and in test/model.py.
 
 ## What's only tested
-- Reading the files, which includes matching names, refusing a line break in a cell, reading a threshold, an amount of money or a casting vote, stopping if the ledger or its rule is missing, and giving each unit its owners and each motion its ballots. Nothing proves that a good file is accepted.
+- Reading the files, which includes matching names, taking a ballot in several names as one from each, refusing a line break in a cell, reading a threshold, an amount of money or a casting vote, stopping if the ledger or its rule is missing, and giving each unit its owners and each motion its ballots. Nothing proves that a good file is accepted.
 - Wording the report, which includes each margin's digits, which column an outcome or a figure goes in, the table of suspended units and where it says "eligible" or "tied".
 - The Python code, and what a motion turns on.
 - Which ballots are listed as set aside, and the reason given for each.

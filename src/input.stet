@@ -17,6 +17,16 @@ pub fn People.identify(edit self, name: Str, line: Int) -> Text {
   @spellings.get_or_insert(key, unicode.words(name).join(" "))
 }
 
+// The people whom a cell names between its semicolons, in order and each once.
+pub fn People.identify_all(edit self, cell: Str, line: Int) -> List<Text> {
+  var named = Set<Text>()
+  for name in cell.split(';') {
+    if not name.is_blank() { named.add(@identify(name, line)) }
+  }
+
+  named.keys()
+}
+
 // Two texts have the same key if a reader would take them for the same spelling. Case, spaces,
 // invisible characters and the style of a hyphen or an apostrophe don't count, but accents do.
 pub fn spelling_key(text: Str) -> Text {

@@ -1130,6 +1130,16 @@ test "each name on a ballot is judged by itself" with scenarios {
   })
 }
 
+test "the first stranger on a stand-in's own row stops the count" with scenarios {
+  with_sample(() => {
+    write_small_meeting("M1,W2,Max Roy; Sam Ortiz; Lee Chan,yes")
+    expect run_count() == stopped(
+      "m/ballots.csv: line 2: Max Roy neither owns unit W2 nor has a proxy for it, "
+        + "and a stand-in's ballot would count instead (its owners: Iris Novak)"
+    )
+  })
+}
+
 test "a proxy that names two holders stops the count" with scenarios {
   with_sample(() => {
     write_plain_meeting(

@@ -137,12 +137,19 @@ pub fn Meeting.read_ballots(edit self, text: Str, roll: Roll, edit people: Peopl
     choice = Choice.from_name(row.choice.lower_ascii())
       else fail BadLine { line, reason: "the choice must be yes, no or abstain" }
 
-    // Nothing says which of two ballots the voter meant, so that's for the tellers to settle.
-    voter = people.identify(row.voter, line)
-    if not seen.add((row.motion, row.unit, voter)) {
-      fail BadLine { line, reason: "{voter} has already voted for unit {row.unit} on this motion" }
-    }
+    voters = people.identify_all(row.voter, line)
+    if voters.is_empty() { fail BadLine { line, reason: "a name is blank" } }
 
-    motion.ballots.push(Ballot { unit: row.unit, voter, choice, line })
+    for voter in voters {
+      // Nothing says which of two ballots the voter meant, so that's for the tellers to settle.
+      if not seen.add((row.motion, row.unit, voter)) {
+        fail BadLine {
+          line,
+          reason: "{voter} has already voted for unit {row.unit} on this motion",
+        }
+      }
+
+      motion.ballots.push(Ballot { unit: row.unit, voter, choice, line })
+    }
   })
 }

@@ -179,10 +179,12 @@ pub fn read_proxies(text: Str, roll: Roll, edit people: People) -> List<Proxy> {
       fail BadLine { line, reason: "unit {row.unit} isn't on the roll" }
     }
 
+    if row.holder.has(';') {
+      fail BadLine { line, reason: "the holder must be one name, with no semicolon" }
+    }
+
     holder = people.identify(row.holder, line)
-    signers = row.signed_by.split(';')
-      .filter(name => not name.is_blank())
-      .map(name => people.identify(name, line))
+    signers = people.identify_all(row.signed_by, line)
     proxies.push(Proxy {
       unit: row.unit,
       holder,
