@@ -1151,3 +1151,50 @@ test "a proxy that names two holders stops the count" with scenarios {
       == stopped("m/proxies.csv: line 2: the holder must be one name, with no semicolon")
   })
 }
+
+test "an owner with an okina in her name may type an apostrophe" with scenarios {
+  with_sample(() => {
+    for file in ["roll.csv", "m/ballots.csv"] { amend(file, "Grace Liu", "Grace Ke\u{2bb}ala") }
+    amend("m/ballots.csv", "3,E5,Grace Ke\u{2bb}ala", "3,E5,Grace Ke'ala")
+    expect run_count() == CommandResult { stdout: sample_report }
+  })
+}
+
+test "owners are known by any style of apostrophe or hyphen" with scenarios {
+  with_sample(() => {
+    write_plain_meeting(
+      units: [
+        "A,Main,11,Grace Ke\u{2bb}ala",
+        "B,Main,11,Pat O'Neil",
+        "C,Main,11,Lou D'Arcy",
+        "D,Main,11,Awa N\u{2019}Diaye",
+        "E,Main,11,Mei Li-Wu",
+        "F,Main,45,Flo",
+      ],
+      proxies: [],
+      ballots: [
+        "1,A,Grace Ke'ala,no",
+        "1,B,Pat O\u{ff07}Neil,no",
+        "1,C,Lou D\u{2032}Arcy,no",
+        "1,D,Awa N\u{201b}Diaye,no",
+        "1,E,Mei Li\u{2212}Wu,no",
+        "1,F,Flo,yes",
+      ],
+    )
+    expect run_count() == reported("""
+      Meeting of 2026-11-18: 6 units, with shares that total 100
+
+      Motion  Title               Exact count  Older count  Turns on
+      1       Change the manager  fails        fails
+
+      Motion 1, Change the manager (ordinary): fails
+                   Yes  No  Abstain  Absent
+        By shares  45   55  0        0
+        By units   1    5   0        0
+
+                  Needs                           Has         Exact margin  Older count
+        Quorum    more than 1/2 of all shares     100 of 100  met by 50     met at 100.0%
+        Approval  more than 1/2 of shares voting  45 of 100   missed by 5   missed at 45.0%
+      """)
+  })
+}
