@@ -76,13 +76,28 @@ test "what can't be seen is no name, and no word of one" {
   }
 }
 
+// The marks that people type for an apostrophe, and every other form that Unicode has of them.
+fn apostrophes() -> List<Char> {
+  typed = "'`\u{b4}\u{2bb}\u{2bc}\u{2018}\u{2019}\u{201b}\u{2032}".char_list()
+  forms = Set.of(typed.map(c => unicode.nfkd("{c}")))
+  marks().filter(c => forms.has(unicode.nfkd("{c}")))
+}
+
+fn marks() -> List<Char> {
+  chars_that_are("P") + chars_that_are("S") + chars_that_are("Lm")
+}
+
 test "a name is the same with any style of space, hyphen or apostrophe" {
-  (plain, styles) = each(
-    (" ", chars_that_are("White_Space")),
-    ("-", chars_that_are("Pd")),
-    ("'", "\u{2018}\u{2019}\u{2bc}\u{b4}`".char_list()),
-  )
+  (plain, styles) =
+    each((" ", chars_that_are("White_Space")), ("-", chars_that_are("Dash")), ("'", apostrophes()))
   for style in styles {
     expect is_one_person(names[0], names[0].replace(plain, "{style}"))
+  }
+}
+
+test "no other mark passes for a hyphen or an apostrophe" {
+  (plain, styles) = each(("-", chars_that_are("Dash")), ("'", apostrophes()))
+  for mark in marks() {
+    expect is_one_person("A{plain}B", "A{mark}B") == styles.has(mark)
   }
 }
