@@ -35,7 +35,7 @@
 - Shares are above 0, have at most 9 decimal places and total at most four billion. Any other roll is refused, and never rounded.
 - Money that's written with a third decimal place is refused even if that's 0, since "1.500" may mean fifteen hundred.
 - Suspended units are listed even if every motion is exempt.
-- Names match whatever their case, spaces, invisible characters and style of hyphen or apostrophe. Accents count, but the dot on an i doesn't. The report prints a name as it was first written, with one plain space between its words.
+- Names match whatever their case, spaces, invisible characters and style of hyphen or apostrophe. Any dash or minus sign is a hyphen, and an okina, a prime or an acute or grave accent by itself is an apostrophe. Accents on letters count, but the dot on an i doesn't. The report prints a name as it was first written, with one plain space between its words.
 - The ids of units, buildings and motions match exactly. A roll is refused if two of its units, or two of its buildings, would match as names do.
 - A mistake within the roll, such as "west" beside "West", is reported before any disagreement with the bylaws.
 - A CSV cell with a space outside its quotes is refused.

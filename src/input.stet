@@ -41,7 +41,13 @@ pub fn spelling_key(text: Str) -> Text {
 
 fn plain_char(c: Char) -> Char? {
   if c.is_space() or unicode.is_default_ignorable(c) { return none }
-  if c is '‘' | '’' | 'ʼ' | '´' | '`' { return '\'' }
+  if c is '‘' | '’' | '‛' | 'ʼ' | 'ʻ' | '′' | '＇' { return '\'' }
+
+  // An accent by itself is typed for an apostrophe too, even in its Greek or full-width form.
+  if c is '´' | '`' | '\u{384}' | '\u{1fef}' | '\u{1ffd}' | '\u{ff40}' { return '\'' }
+
+  // The minus signs and the swung dash are the dashes outside the category below.
+  if c is '−' | '⁻' | '₋' | '⁓' { return '-' }
 
   match unicode.category(c) {
     :control => none
