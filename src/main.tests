@@ -1198,3 +1198,78 @@ test "owners are known by any style of apostrophe or hyphen" with scenarios {
       """)
   })
 }
+
+test "a unit or a building that ends in a wide or no-break space matches itself" with scenarios {
+  (id, files) = each(
+    ("E5", ["roll.csv", "m/ballots.csv"][..]),
+    ("West", ["roll.csv", "bylaws.json", "m/agenda.json"][..]),
+  )
+  space = each(" ", "\u{a0}", "\u{3000}")
+  with_sample(() => {
+    for file in files {
+      amend(file, "{id},", "{id}{space},")
+      amend(file, "{id}\"", "{id}{space}\"")
+    }
+
+    expect run_count() == CommandResult { stdout: sample_report }
+  })
+}
+
+test "spaces around an id are ignored in every file, and aren't printed" with scenarios {
+  with_sample(() => {
+    write_plain_meeting(
+      units: [
+        "E5\u{a0},East,40,Ann",
+        "W1\u{3000},West\u{a0},30,Bo",
+        "W2,West\u{a0},20,Cy",
+        "W3\u{a0},West\u{a0},10,Di",
+      ],
+      proxies: ["W1\u{3000},Sam,Bo,2026-11-01,"],
+      ballots: [
+        "1\u{a0},E5\u{a0},Ann,yes",
+        "1,W1\u{3000},Sam,yes",
+        "1,\u{a0}W2,Cy,no",
+        "1,W3\u{a0},Di,no",
+      ],
+    )
+    each_building =
+      `{"count": "shares", "needs": "more than 1/2", "of": "roll", "in_each_building": true}`
+    rule = `{"days_late": 60, "more_than": "500", "reduce_quorum": false, "reduce_approval": true}`
+    amend("bylaws.json", "ordinary", "alteration")
+    amend("bylaws.json", `"cast"}`, `"cast"}, ` + each_building)
+    amend("bylaws.json", `"kinds"`, `"buildings": ["East ", "West\u00a0"], "kinds"`)
+    amend("bylaws.json", `"kinds"`, "\"arrears\": {rule}, \"kinds\"")
+    write_file(
+      "m/agenda.json",
+      `
+        {"date": "2026-11-18", "motions": [{
+          "id": "1 ", "title": "Enclose the balconies",
+          "kind": "alteration", "buildings": ["West\u00a0"]
+        }]}
+        `,
+    )
+    write_file("m/arrears.csv", "unit,amount,due,paid\nW3\u{a0},600,2026-06-01,\n")
+    expect run_count() == reported("""
+      Meeting of 2026-11-18: 4 units, with shares that total 100
+
+      Motion  Title                  Exact count  Older count  Turns on
+      1       Enclose the balconies  passes       fails        suspended units
+
+      Suspended  Share  Overdue
+      Unit W3    10     600.00
+
+      Motion 1, Enclose the balconies (alteration): passes
+                   Yes  No  Abstain  Absent  Suspended
+        By shares  70   20  0        0       10
+        By units   2    1   0        0       1
+
+                       Needs                             Has        Exact margin  Older count
+        Quorum         more than 1/2 of all shares       90 of 100  met by 40     met at 100.0%
+        Approval       more than 1/2 of shares voting    70 of 90   met by 25     met at 70.0%
+        Building West  more than 1/2 of eligible shares  30 of 50   met by 5      missed at 50.0%
+
+        Set aside  Voter  Ballot  Why
+        Unit W3    Di     no      the unit's vote is suspended
+      """)
+  })
+}
