@@ -46,6 +46,7 @@ test "a bad list of buildings or a bad total is refused" {
   (path, value) = each(
     ("buildings", "[]"),
     ("buildings", `["East", "West", "East"]`),
+    ("buildings", `["East", "West", "\u00a0East "]`),
     ("total_shares", "100"),
     ("total_shares", `""`),
     ("total_shares", `"0"`),

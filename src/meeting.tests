@@ -44,6 +44,26 @@ test "a motion that doesn't fit the bylaws or the roll is refused" {
   }
 }
 
+test "spaces around its id make no other motion" {
+  // The first motion's fields close it, and open the second.
+  id = each("A ", "\\u00a0A", "\\tA\\u3000")
+  two = "\"kind\": \"plain\"}, \{\"id\": \"{id}\", \"title\": \"Pave\", \"kind\": \"plain\""
+  expect meeting_of([two]) fails BadMotion { id: "A", reason: "its id is used twice" }
+}
+
+test "apart from the spaces around them, ids match exactly" {
+  building = each("west", "We st", "West\u{200b}")
+  expect meeting_of(["\"kind\": \"local\", \"buildings\": [\" {building} \"]"]) fails BadMotion {
+    id: "A",
+    reason: "building {building} isn't on the roll",
+  }
+
+  expect meeting_of([`"kind": "plain"`], "a\u{a0},1,Ann,yes") fails BadLine {
+    line: 2,
+    reason: "motion a isn't on the agenda",
+  }
+}
+
 fn casting_vote_of(value: Str, under: Str) -> CastingVote? {
   meeting_of([`"kind": "plain", "casting_vote": ` + value], under: under).motions["A"].casting_vote
 }

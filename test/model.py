@@ -12,6 +12,7 @@ import os
 import random
 import re
 import subprocess
+import sys
 import unicodedata
 from collections import Counter, defaultdict, namedtuple
 from datetime import date, timedelta
@@ -23,6 +24,9 @@ from pathlib import Path
 TODAY = date(2027, 3, 31)
 SHARES = ["10", "10", "20", "10.001", "33.33", "0.000000001"]
 CHOICES = ["yes", "no", "abstain"]
+
+# All that Python strips from a cell of the roll. No cell may hold a line break.
+SPACES = [c for c in map(chr, range(sys.maxunicode + 1)) if c.isspace() and c not in "\r\n"]
 
 # The older count's mistakes, in the report's words.
 ROUNDING, ABSTENTIONS = "rounding", "abstentions"
@@ -473,6 +477,29 @@ def retyped(rng, roll, proxies, ballots):
     )
 
 
+def padded(rng, roll, proxies, ballots, ledger, bylaws, motions):
+    """The same files, with any spaces around each id. Half of the bylaws list the buildings."""
+
+    def pad(id):
+        before, after = ("".join(rng.choices(SPACES, k=rng.randrange(3))) for _ in range(2))
+        return f"{before}{id}{after}"
+
+    def pad_buildings(fields):
+        if "buildings" not in fields:
+            return fields
+        return fields | {"buildings": [pad(name) for name in fields["buildings"]]}
+
+    listed = rng.choice([{}, {"buildings": sorted({building for _, building, *_ in roll})}])
+    return (
+        [(pad(unit), pad(building), *rest) for unit, building, *rest in roll],
+        [(pad(unit), *rest) for unit, *rest in proxies],
+        [(pad(motion), pad(unit), *rest) for motion, unit, *rest in ballots],
+        [(pad(unit), *rest) for unit, *rest in ledger],
+        pad_buildings(bylaws | listed),
+        [pad_buildings(motion) | {"id": pad(motion["id"])} for motion in motions],
+    )
+
+
 def run(roll, proxies, ballots, ledger, bylaws, motions):
     Path("agenda.json").write_text(json.dumps({"date": str(TODAY), "motions": motions}))
     Path("bylaws.json").write_text(json.dumps(bylaws))
@@ -576,7 +603,7 @@ def check_meetings(sizes, has_arrears, has_chair=False):
         if has_chair:
             make_close(rng, bylaws, roll, ballots, motions)
         if stops := contesting(roll, proxies, ballots, ledger, bylaws, motions):
-            result = run(*retyped(rng, roll, proxies, ballots), ledger, bylaws, motions)
+            result = run(*padded(rng, *retyped(rng, roll, proxies, ballots), ledger, bylaws, motions))
             line = 1 + len(in_rows(ballots[: min(stops) + 1]))
             check_stop(result, line, *stops[min(stops)], roll)
             seen["stopped"] += 1
@@ -584,7 +611,7 @@ def check_meetings(sizes, has_arrears, has_chair=False):
         # Once the tellers strike out just those ballots, there has to be a report.
         kept = [ballot for at, ballot in enumerate(ballots) if at not in stops]
         records = roll, proxies, kept
-        result = run(*retyped(rng, *records), ledger, bylaws, motions)
+        result = run(*padded(rng, *retyped(rng, *records), ledger, bylaws, motions))
         printed = read_report(result)
         for expected, found in zip(model(*records, ledger, bylaws, motions), printed, strict=True):
             for part, value in expected.items():
