@@ -19,7 +19,7 @@
 13. The casting vote never changes the exact outcome of a motion that isn't tied.
 14. The casting vote is never added to a tally, or to what a threshold has.
 15. A proxy that any of its rows revokes by the meeting's day never gives a vote.
-16. Spaces in a name never change a count.
+16. Spaces in a name, or around an id, never change a count.
 17. A ballot in several names counts just as a row for each would.
 
 ## Other rules
@@ -36,7 +36,7 @@
 - Money that's written with a third decimal place is refused even if that's 0, since "1.500" may mean fifteen hundred.
 - Suspended units are listed even if every motion is exempt.
 - Names match whatever their case, spaces, invisible characters and style of hyphen or apostrophe. Any dash or minus sign is a hyphen, and an okina, a prime or an acute or grave accent by itself is an apostrophe. Accents on letters count, but the dot on an i doesn't. The report prints a name as it was first written, with one plain space between its words.
-- The ids of units, buildings and motions match exactly. A roll is refused if two of its units, or two of its buildings, would match as names do.
+- The spaces that are ignored around an id are Unicode's white space and U+001C to U+001F. A zero-width character is part of the id. A roll is refused if two of its units, or two of its buildings, would match as names do.
 - A mistake within the roll, such as "west" beside "West", is reported before any disagreement with the bylaws.
 - A CSV cell with a space outside its quotes is refused.
 - A ballot from someone with no right to cast it is set aside and listed, unless rule 7 stops the count.

@@ -37,6 +37,8 @@ No CSV cell may hold a line break, even in the header or a column that isn't use
 
 Case and spaces never count in a name, so "Grace DeLuca" is "Grace De Luca". A roll is refused if two of its units or buildings match in that way, as "E 5" and "E5" do.
 
+Spaces of any kind before or after the id of a unit, building or motion are ignored in every file, and aren't printed. Ids otherwise match exactly.
+
 **The bylaws** are JSON.
 
 | Field | Value |
@@ -148,7 +150,7 @@ The program stops with no report if either of these is false.
 - An outcome that differs from the older count's has some explanation. So a change to the older count's rules needs a matching change in src/causes.stet, and in test/model.py.
 
 ## What's only tested
-- Reading the files, which includes matching names, taking a ballot in several names as one from each, refusing a line break in a cell, reading a threshold, an amount of money or a casting vote, stopping if the ledger or its rule is missing, and giving each unit its owners and each motion its ballots. Nothing proves that a good file is accepted.
+- Reading the files, which includes matching names and ids, taking a ballot in several names as one from each, refusing a line break in a cell, reading a threshold, an amount of money or a casting vote, stopping if the ledger or its rule is missing, and giving each unit its owners and each motion its ballots. Nothing proves that a good file is accepted.
 - Wording the report, which includes each margin's digits, which column an outcome or a figure goes in, the table of suspended units and where it says "eligible" or "tied".
 - The Python code, and what a motion turns on.
 - Which ballots are listed as set aside, and the reason given for each.

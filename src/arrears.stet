@@ -3,7 +3,7 @@ import csv
 import time { Date }
 import ./bylaws { ArrearsRule }
 import ./input { BadLine }
-import ./roll { Roll }
+import ./roll { Roll, find_unit }
 
 pub type Money = Decimal(2)
 
@@ -69,12 +69,9 @@ ChargeRow is csv.Csv
 pub fn read_ledger(text: Str, roll: Roll) -> List<Charge> {
   var ledger = List<Charge>()
   input.each_row<ChargeRow>(text, (row, line) => {
-    if not roll.has(row.unit) {
-      fail BadLine { line, reason: "unit {row.unit} isn't on the roll" }
-    }
-
+    unit = find_unit(row.unit, roll, line)
     if read_amount(row.amount) is some(amount) and amount > 0 {
-      ledger.push(Charge { unit: row.unit, amount, due: row.due, paid: row.paid })
+      ledger.push(Charge { unit, amount, due: row.due, paid: row.paid })
     } else {
       fail BadLine {
         line,

@@ -1,6 +1,7 @@
 // The voting rules that an association supplies, as a JSON file.
 import json { Json }
 import ./arrears { Amount, read_amount }
+import ./input { trim_id }
 import ./roll { Roll, Share, buildings, read_share, total_shares }
 import ./threshold { Threshold, Weight, weight_text }
 
@@ -91,7 +92,7 @@ pub Allowance is FromText {
 
 pub type BuildingNames = List<Text>
   where not it.is_empty(), "needs at least one building",
-    Set.of(it).size == it.size, "names a building twice"
+    Set.of(it.map(name => trim_id(name))).size == it.size, "names a building twice"
 
 // This is in quotes in JSON, where a bare Share would be a number.
 pub data TotalShares { amount: Share }
@@ -108,7 +109,8 @@ pub TotalShares is FromText {
 
 // An unknown field is refused, since skipping a misspelled one would drop a rule unnoticed.
 pub fn read_bylaws(text: Str) -> Bylaws {
-  bylaws = json.decode_strict<Bylaws>(text)
+  var bylaws = json.decode_strict<Bylaws>(text)
+  if bylaws.buildings is some(names) { bylaws.buildings = names.map(name => trim_id(name)) }
   if bylaws.arrears is some(rule)
       and rule.exempt_kinds.first_where(kind => not bylaws.kinds.has(kind)) is some(unknown) {
     fail json.Error {

@@ -56,6 +56,12 @@ fn plain_char(c: Char) -> Char? {
   }
 }
 
+// The id of a unit, a building or a motion, without the spaces around it. Python has already
+// stripped the roll's, and it takes the four separators of ASCII for spaces too.
+pub fn trim_id(text: Str) -> Text {
+  unicode.trim_where(text, c => c.is_space() or c is '\u{1c}'..='\u{1f}')
+}
+
 // Passes each row of a CSV file to `handle`, with its line number.
 pub fn each_row<T: csv.Csv + Owned>(text: Str, handle: fn(T, Int) fails BadLine) {
   {

@@ -3,8 +3,8 @@ import csv
 import json { Json }
 import time { Date }
 import ./bylaws { ApprovalRules, Bylaws }
-import ./input { BadLine, People }
-import ./roll { Roll, buildings }
+import ./input { BadLine, People, trim_id }
+import ./roll { Roll, buildings, find_unit }
 import ./votes { Ballot, Choice }
 
 // With none, a rule for each building would be met without anyone's approval.
@@ -40,7 +40,13 @@ Agenda is Json
 pub data BadMotion { id: Text, reason: Text }
 
 pub fn read_agenda(text: Str, roll: Roll, bylaws: Bylaws) -> Meeting {
-  schedule(json.decode_strict<Agenda>(text), roll, bylaws)
+  var agenda = json.decode_strict<Agenda>(text)
+  for edit item in agenda.motions {
+    item.id = trim_id(item.id)
+    item.buildings = item.buildings.map(names => names.map(name => trim_id(name)))
+  }
+
+  schedule(agenda, roll, bylaws)
 }
 
 fn schedule(agenda: Agenda, roll: Roll, bylaws: Bylaws) -> Meeting {
@@ -128,12 +134,10 @@ BallotRow is csv.Csv
 pub fn Meeting.read_ballots(edit self, text: Str, roll: Roll, edit people: People) {
   var seen = Set<(Text, Text, Text)>()
   input.each_row<BallotRow>(text, (row, line) => {
-    edit motion = @motions.get(row.motion)
-      else fail BadLine { line, reason: "motion {row.motion} isn't on the agenda" }
-    if not roll.has(row.unit) {
-      fail BadLine { line, reason: "unit {row.unit} isn't on the roll" }
-    }
-
+    id = trim_id(row.motion)
+    edit motion = @motions.get(id)
+      else fail BadLine { line, reason: "motion {id} isn't on the agenda" }
+    unit = find_unit(row.unit, roll, line)
     choice = Choice.from_name(row.choice.lower_ascii())
       else fail BadLine { line, reason: "the choice must be yes, no or abstain" }
 
@@ -142,14 +146,11 @@ pub fn Meeting.read_ballots(edit self, text: Str, roll: Roll, edit people: Peopl
 
     for voter in voters {
       // Nothing says which of two ballots the voter meant, so that's for the tellers to settle.
-      if not seen.add((row.motion, row.unit, voter)) {
-        fail BadLine {
-          line,
-          reason: "{voter} has already voted for unit {row.unit} on this motion",
-        }
+      if not seen.add((id, unit, voter)) {
+        fail BadLine { line, reason: "{voter} has already voted for unit {unit} on this motion" }
       }
 
-      motion.ballots.push(Ballot { unit: row.unit, voter, choice, line })
+      motion.ballots.push(Ballot { unit, voter, choice, line })
     }
   })
 }

@@ -3,7 +3,7 @@ import csv
 import time { Date }
 import ./bylaws { ProxyRules }
 import ./input { BadLine, People }
-import ./roll { Roll }
+import ./roll { Roll, find_unit }
 
 pub data Proxy { unit: Text, holder: Text, signers: List<Text>, signed: Date, revoked: Date? }
 
@@ -175,23 +175,14 @@ ProxyRow is csv.Csv
 pub fn read_proxies(text: Str, roll: Roll, edit people: People) -> List<Proxy> {
   var proxies = List<Proxy>()
   input.each_row<ProxyRow>(text, (row, line) => {
-    if not roll.has(row.unit) {
-      fail BadLine { line, reason: "unit {row.unit} isn't on the roll" }
-    }
-
+    unit = find_unit(row.unit, roll, line)
     if row.holder.has(';') {
       fail BadLine { line, reason: "the holder must be one name, with no semicolon" }
     }
 
     holder = people.identify(row.holder, line)
     signers = people.identify_all(row.signed_by, line)
-    proxies.push(Proxy {
-      unit: row.unit,
-      holder,
-      signers,
-      signed: row.signed,
-      revoked: row.revoked,
-    })
+    proxies.push(Proxy { unit, holder, signers, signed: row.signed, revoked: row.revoked })
   })
 
   proxies

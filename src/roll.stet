@@ -1,5 +1,5 @@
 // The owner roll. Python still reads the file, and what it returns is checked here.
-import ./input { BadLine, People, spelling_key }
+import ./input { BadLine, People, spelling_key, trim_id }
 import ./legacy { Legacy, RollRow }
 import ./threshold { Weight }
 
@@ -90,6 +90,16 @@ fn read_unit(row: RollRow, edit people: People) -> Unit {
 }
 
 pub fn read_share(text: Str) -> Share? { Share.of(try Weight.read(text)) }
+
+// The id of the unit that a cell of another file names.
+pub fn find_unit(cell: Str, roll: Roll, line: Int) -> Text {
+  unit = trim_id(cell)
+  if not roll.has(unit) {
+    fail BadLine { line, reason: "unit {unit} isn't on the roll" }
+  }
+
+  unit
+}
 
 // Each building once, in the roll's order.
 pub fn buildings(roll: Roll) -> List<Text> {
