@@ -1,8 +1,8 @@
 #!/usr/bin/env python3
 """Checks the built program's whole report against a plain model in fractions.
 
-It runs many small random meetings, and then one with more units than any real association has.
-These have no rule on arrears. arrears.py and ties.py use the same model.
+It runs many small random meetings with no rule on arrears. large.py, arrears.py and ties.py use the
+same model.
 """
 
 import csv
@@ -460,7 +460,8 @@ def retyped(rng, roll, proxies, ballots):
     def name(text):
         if text in written:  # The report keeps the words of the first spelling.
             letters = text.replace(" ", "")
-            text = "".join(letter + rng.choice(["", "", "", " "]) for letter in letters)
+            gaps = rng.choices(["", "", "", " "], k=len(letters))
+            text = "".join(map(str.__add__, letters, gaps))
         else:
             written.add(text)
         text = rng.choice([text, text.upper(), text.lower(), unicodedata.normalize("NFD", text)])
@@ -479,9 +480,10 @@ def retyped(rng, roll, proxies, ballots):
 
 def padded(rng, roll, proxies, ballots, ledger, bylaws, motions):
     """The same files, with any spaces around each id. Half of the bylaws list the buildings."""
+    runs = ["".join(rng.choices(SPACES, k=size)) for size in [0, 1, 2] * 100]
 
     def pad(id):
-        before, after = ("".join(rng.choices(SPACES, k=rng.randrange(3))) for _ in range(2))
+        before, after = rng.choices(runs, k=2)
         return f"{before}{id}{after}"
 
     def pad_buildings(fields):
@@ -590,7 +592,8 @@ def features(finding):
             yield f"chair's yes, {finding['outcome']}" if is_met else "chair's no"
 
 
-def check_meetings(sizes, has_arrears, has_chair=False):
+def compare_meetings(sizes, has_arrears, has_chair=False):
+    """Returns how often each feature came up."""
     seen = Counter()
     for seed, size in enumerate(sizes):
         rng = random.Random(seed)
@@ -619,7 +622,11 @@ def check_meetings(sizes, has_arrears, has_chair=False):
                 assert found[part] == value, f"{where}: expected {value}, but found {found[part]}"
             seen.update(features(found))
         assert read_suspended(result) == suspended_table(roll, ledger, bylaws), f"seed {seed}"
+    return seen
 
+
+def check_meetings(sizes, has_arrears, has_chair=False):
+    seen = compare_meetings(sizes, has_arrears, has_chair)
     wanted = {*MISTAKES, "offset", "either", "together", *REASONS.values()}
     if not has_arrears:
         wanted -= {SUSPENDED, REASONS["suspended"]}
@@ -633,4 +640,4 @@ def check_meetings(sizes, has_arrears, has_chair=False):
 
 
 if __name__ == "__main__":
-    check_meetings([1, 3, 4, 6, 9] * 40 + [20_000], has_arrears=False)
+    check_meetings([1, 3, 4, 6, 9] * 60, has_arrears=False)
