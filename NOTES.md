@@ -1,14 +1,14 @@
 # Notes
 
 ## Open questions
-- Should the chair's yes pass a tied motion that has no quorum, or that misses another approval, such as a building's? The request for a casting vote says that a tied motion "passes on yes", with no exception, but rule 5 forbids that. Rule 5 is kept: the casting vote meets only the thresholds that are tied, and the motion still has no quorum, or fails.
+None.
 
 ## Rules that must always hold
 1. Each unit counts at most once on a motion.
 2. An owner's own ballot overrides a proxy, and is the unit's vote unless a joint owner disagrees or the unit's vote is suspended.
 3. Nobody votes for a unit except its owners and the stand-in whom they authorized.
 4. Nothing is rounded. Exactly two thirds meets "at least two thirds" and fails "more than two thirds", and the margin shown is the exact one.
-5. No motion passes without a quorum, or without every approval that the bylaws ask for.
+5. No motion passes without a quorum, or without every approval that the bylaws ask for, even a tied one on the chair's yes.
 6. The older count never decides a motion, and wherever its outcome differs, the report says why.
 7. No report counts a stand-in's ballot for a unit that also has a stranger's ballot on that motion.
 8. No row of a CSV file is lost inside another.
@@ -36,12 +36,12 @@
 - Money that's written with a third decimal place is refused even if that's 0, since "1.500" may mean fifteen hundred.
 - Suspended units are listed even if every motion is exempt.
 - Names match whatever their case, spaces, invisible characters and style of hyphen or apostrophe. Any dash or minus sign is a hyphen, and an okina, a prime or an acute or grave accent by itself is an apostrophe. Accents on letters count, but the dot on an i doesn't. The report prints a name as it was first written, with one plain space between its words.
-- The spaces that are ignored around an id are Unicode's white space and U+001C to U+001F. A zero-width character is part of the id. A roll is refused if two of its units, or two of its buildings, would match as names do.
+- The spaces that are ignored around an id are Unicode's white space and U+001C to U+001F. A zero-width character is part of the id.
 - A mistake within the roll, such as "west" beside "West", is reported before any disagreement with the bylaws.
 - A CSV cell with a space outside its quotes is refused.
 - A ballot from someone with no right to cast it is set aside and listed, unless rule 7 stops the count.
 - An unknown unit, motion, kind, building or JSON field stops the count, and so does a second ballot from one person for the same unit and motion.
-- A unit's latest properly signed proxy replaces its earlier ones, and revoking it doesn't revive them. Of two signed on one day, the one further down the file is the later.
+- A unit's latest properly signed proxy replaces its earlier ones, and revoking it doesn't revive them.
 - A proxy is good from the day it's signed through `valid_days` days later. One that's revoked on the day of the meeting doesn't count.
 - If several of one holder's proxies for a unit were refused, one reason is shown, which is that of the one signed last. So a revoked proxy whose last row is badly signed is listed as lacking a signature.
 - A holder who is over the limit keeps the earliest proxies. One that an owner overrides, or that's for a suspended unit, still counts toward the limit.

@@ -35,10 +35,6 @@ No CSV cell may hold a line break, even in the header or a column that isn't use
 
 **The roll** is CSV, with the columns `unit`, `building`, `share` and `owners`. Semicolons separate joint owners. Shares needn't total 100, so floor areas will do, and three equal thirds can be written as 1, 1 and 1.
 
-Case and spaces never count in a name, so "Grace DeLuca" is "Grace De Luca". A roll is refused if two of its units or buildings match in that way, as "E 5" and "E5" do.
-
-Spaces of any kind before or after the id of a unit, building or motion are ignored in every file, and aren't printed. Ids otherwise match exactly.
-
 **The bylaws** are JSON.
 
 | Field | Value |
@@ -67,6 +63,19 @@ A *stranger* to a unit neither owns it nor holds any proxy filed for it, good or
 Anywhere else, a stranger's ballot is set aside and listed. **A misspelled owner's ballot is lost there, so the tellers must read the list.**
 
 **So is an owner's ballot that's typed under the wrong unit,** where it's a stranger's. With W3 for W2 on Iris Novak's no, her ballot is set aside and listed, her stand-in's yes counts, and the sample's motion 3 passes.
+
+## Names and ids
+Case, spaces and the style of a hyphen or an apostrophe never count in a name, so "Grace DeLuca" is "Grace De Luca". A roll is refused if two of its units or buildings match in that way, as "E 5" and "E5" do.
+
+Spaces of any kind before or after the id of a unit, building or motion are ignored in every file, and aren't printed. Ids otherwise match exactly.
+
+## Limits
+Each of these can decide a motion.
+- Full stops and look-alike letters count in a name. "J. R. Smith" isn't "J R Smith", and "Ștefan" isn't "Ştefan".
+- Two owners of one name are one person, so add "Jr" or the like to tell them apart.
+- A later proxy with a misspelled signer replaces nothing, so the earlier one stays in force.
+- Row order settles proxies signed on one day. The one further down the file is the later.
+- A share of "1.250" is one and a quarter. Giving `total_shares` catches one that was meant as 1250.
 
 ## Units in arrears
 The bylaws may take the vote from a unit that's behind on its charges. Only `exempt_kinds` is optional.
@@ -130,7 +139,7 @@ The proofs start from the roll, bylaws, agenda, proxies, ballots and ledger as t
 - If a unit isn't suspended and none of its owners cast a ballot, its stand-in's ballot counts. A unit's yes or no is always on a ballot from one of its owners or its stand-in.
 - No report counts a stand-in's ballot for a unit that also has a stranger's ballot on that motion, and the check for strangers stops no other count.
 - Somebody is a unit's stand-in exactly when they hold a proxy for it that's signed by the owners whom the bylaws require, isn't postdated, replaced, revoked or expired, and is within the limits on who may hold proxies and how many.
-- A proxy that any of its rows revokes by the meeting's day never gives a vote.
+- A proxy that any of its rows revokes by the meeting's day never gives a vote in the exact count.
 - A motion is checked against each threshold that applies to it, and no other. The figures and the margin are exact. They alone decide whether the threshold is met, unless it's tied and the chair gave a casting vote. Suspended units leave its total just where the bylaws say so.
 - Exactly two thirds meets "at least 2/3" and fails "more than 2/3". More support out of the same total never turns a threshold that was met into a miss. Less opposition can, by undoing a tie that the chair's yes would have decided.
 - A motion passes exactly when it has a quorum and every approval that its rules ask for, in each affected building where they say so. If it needs the buildings' approval, it can't pass without a yes in each of them.
