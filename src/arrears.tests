@@ -1,4 +1,4 @@
-import ./bylaws { Allowance }
+import ./fixtures { arrears_rule }
 import ./input { People }
 
 fn two_units() -> Roll {
@@ -42,13 +42,7 @@ test "an unknown unit or a bad date is refused, with its line" {
 
 // Lists the units that are suspended at a meeting on 31 March, with their overdue sums.
 fn suspended(rows: [Str], days_late: Size = 30, more_than: Amount = 500) -> Text {
-  rule = ArrearsRule {
-    days_late,
-    more_than: Allowance { amount: more_than },
-    reduce_quorum: true,
-    reduce_approval: true,
-  }
-
+  rule = arrears_rule(reduce_quorum: true, reduce_approval: true, days_late, more_than)
   meeting = Date.of(2027, 3, 31) else panic("that's a date")
   found = find_suspended(ledger_of(rows), rule, two_units(), meeting)
   found.map((unit, sum) => "{unit} {sum}").join(", ")

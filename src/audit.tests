@@ -1,10 +1,8 @@
 // Generated meetings. There are few people, units and days, so that they often collide.
 import time { Date }
-import ./bylaws {
-  Allowance, ApprovalRule, ArrearsRule, Base, Holders, JointRule, Measure, ProxyRules, QuorumRule,
-  Signers,
-}
+import ./bylaws { ApprovalRule, Base, Holders, JointRule, Measure, ProxyRules, QuorumRule, Signers }
 import ./causes { recount }
+import ./fixtures { arrears_rule, meeting_on, motion_needing, plain_bylaws }
 import ./meeting { CastingVote }
 import ./proxies { Proxy }
 import ./roll { Share, Unit }
@@ -92,11 +90,7 @@ fn records_of(units: [DrawnUnit], drawn: DrawnBylaws) -> Records {
   })
 
   motion = Motion {
-    id: "",
-    title: "",
-    kind: "",
-    approvals,
-    buildings: roll.buildings(on_roll),
+    ..motion_needing(approvals, roll.buildings(on_roll)),
     ballots,
     casting_vote: drawn.casting_vote,
   }
@@ -104,20 +98,15 @@ fn records_of(units: [DrawnUnit], drawn: DrawnBylaws) -> Records {
   Records {
     roll: on_roll,
     bylaws: Bylaws {
+      ..plain_bylaws,
       quorum: [QuorumRule { count: drawn.quorum.count, needs: drawn.quorum.needs() }],
       abstentions_count_for_quorum: drawn.abstentions_count_for_quorum,
       joint_owners: drawn.joint_owners,
       proxies: ProxyRules { signed_by: drawn.signed_by, held_by: drawn.held_by, valid_days: 1 },
-      kinds: Map(),
-      arrears: ArrearsRule {
-        days_late: 0,
-        more_than: Allowance { amount: 2 },
-        reduce_quorum: drawn.reduce_quorum,
-        reduce_approval: drawn.reduce_approval,
-      },
+      arrears: arrears_rule(drawn.reduce_quorum, drawn.reduce_approval, more_than: 2),
       casting_vote: true,
     },
-    meeting: Meeting { date: march(2), motions: Map.of_pairs([(motion.id, motion)]) },
+    meeting: meeting_on(march(2), motion),
     proxies: on_file,
     ledger,
   }
@@ -146,7 +135,7 @@ test "the six mistakes are all that separates the two counts" (
 test "the order of the ballots doesn't matter" (units: [DrawnUnit; 4], drawn: DrawnBylaws) {
   var records = records_of(units, drawn)
   before = examine(records)[0].exact
-  records.meeting.motions[""].ballots.reverse()
+  records.meeting.motions["1"].ballots.reverse()
   expect examine(records)[0].exact == before
 }
 

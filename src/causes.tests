@@ -1,15 +1,13 @@
 import time { Date }
 import ./arrears { Charge }
 import ./audit { Records }
-import ./bylaws { Allowance, ApprovalRule, ArrearsRule, Base, Bylaws, ProxyRules, QuorumRule }
-import ./meeting { CastingVote, Meeting, Motion }
+import ./bylaws { Base, Bylaws }
+import ./fixtures { arrears_rule, majority, meeting_on, motion_needing, plain_bylaws }
+import ./meeting { CastingVote, Motion }
 import ./proxies { Proxy }
 import ./report
 import ./roll { Roll, Share, Unit }
-import ./threshold { Threshold }
 import ./votes { Ballot, Choice }
-
-const majority = Threshold { comparison: :more_than, numerator: 1, denominator: 2 }
 
 // Gives the exact outcome, the older one and the causes, for a motion that needs most shares. Units
 // are numbered from 1. Ann and Al own them all, and Pat has a good proxy for each.
@@ -32,32 +30,15 @@ fn compare(
     Ballot { unit, voter, choice: Choice.from_name(choice) else panic("that's a choice"), line: 0 }
   })
 
-  motion = Motion {
-    id: "",
-    title: "",
-    kind: "",
-    approvals: [ApprovalRule { count: :shares, needs: majority, of }],
-    buildings: ["East"],
-    ballots,
-    casting_vote,
-  }
-
+  motion = Motion { ..motion_needing([majority(:shares, of)], ["East"]), ballots, casting_vote }
   findings = audit.examine(Records {
     roll: units,
     bylaws: Bylaws {
-      quorum: [QuorumRule { count: :shares, needs: majority }],
+      ..plain_bylaws,
       abstentions_count_for_quorum,
-      joint_owners: :unanimous,
-      proxies: ProxyRules { signed_by: :any_owner, held_by: :anyone },
-      kinds: Map(),
-      arrears: ArrearsRule {
-        days_late: 0,
-        more_than: Allowance { amount: 0 },
-        reduce_quorum: true,
-        reduce_approval: true,
-      },
+      arrears: arrears_rule(reduce_quorum: true, reduce_approval: true),
     },
-    meeting: Meeting { date, motions: Map.of_pairs([(motion.id, motion)]) },
+    meeting: meeting_on(date, motion),
     proxies: units.map((unit, _) => Proxy {
       unit,
       holder: "Pat",

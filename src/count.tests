@@ -1,7 +1,6 @@
-import ./bylaws { Allowance, ArrearsRule, ProxyRules, QuorumRule }
+import ./bylaws { ArrearsRule }
+import ./fixtures { arrears_rule, majority, motion_needing, needs, plain_bylaws }
 import ./votes { Vote }
-
-fn needs(text: Str) -> Threshold { Threshold.read(text) else panic("that's a threshold") }
 
 // `cast` has y, n, a (abstain), s (suspended) or - (absent) for each of four units. East's two have
 // 10 and 20 shares, and West's have 30 and 40. The quorum is more than half of the shares.
@@ -30,21 +29,9 @@ fn decide(
     }
   })
 
-  rules = Bylaws {
-    quorum: [QuorumRule { count: :shares, needs: needs("more than 1/2") }],
-    abstentions_count_for_quorum,
-    joint_owners: :unanimous,
-    proxies: ProxyRules { signed_by: :any_owner, held_by: :anyone },
-    kinds: Map(),
-    arrears,
-  }
-
-  motion = Motion { id: "", title: "", kind: "", approvals, buildings, casting_vote }
+  rules = Bylaws { ..plain_bylaws, abstentions_count_for_quorum, arrears }
+  motion = Motion { ..motion_needing(approvals, buildings), casting_vote }
   count_motion(rules, motion, entries).outcome
-}
-
-fn majority(count: Measure, of: Base, in_each_building: Bool = false) -> ApprovalRule {
-  ApprovalRule { count, needs: needs("more than 1/2"), of, in_each_building }
 }
 
 test "even a unanimous vote needs a quorum" {
@@ -82,36 +69,27 @@ test "a building where nobody votes hasn't approved" {
 
 test "a motion can't be counted with no building to ask" { expect meeting.Buildings.of([]) is none }
 
-fn reducing(quorum: Bool, approval: Bool) -> ArrearsRule {
-  ArrearsRule {
-    days_late: 0,
-    more_than: Allowance { amount: 0 },
-    reduce_quorum: quorum,
-    reduce_approval: approval,
-  }
-}
-
 test "a suspended unit leaves a quorum's total only if the bylaws say so" {
-  rule = reducing(quorum: each(false, true), approval: each(false, true))
+  rule = arrears_rule(reduce_quorum: each(false, true), reduce_approval: each(false, true))
   expect decide("yy-s", [majority(:shares, :cast)], arrears: rule) == :no_quorum
   expect decide("y-ys", [majority(:shares, :cast)], arrears: rule)
     == if rule.reduce_quorum { :passed } else { :no_quorum }
 }
 
 test "a suspended unit leaves an approval's total only if the bylaws say so" {
-  rule = reducing(quorum: each(false, true), approval: each(false, true))
+  rule = arrears_rule(reduce_quorum: each(false, true), reduce_approval: each(false, true))
   expected: Outcome = if rule.reduce_approval { :passed } else { :failed }
   expect decide("ynys", [majority(each(Measure.all), :roll)], arrears: rule) == expected
   expect decide("yyys", [majority(each(Measure.all), :roll, true)], arrears: rule) == expected
 }
 
 test "a suspended unit doesn't abstain" {
-  rule = reducing(quorum: false, approval: false)
+  rule = arrears_rule(reduce_quorum: false, reduce_approval: false)
   expect decide("ynys", [majority(:shares, :present)], arrears: rule) == :passed
 }
 
 test "a total of 0 is never enough" {
-  rule = reducing(quorum: true, approval: true)
+  rule = arrears_rule(reduce_quorum: true, reduce_approval: true)
   expect decide("ssss", [majority(:shares, :roll)], arrears: rule) == :no_quorum
   expect decide("yyss", [majority(:shares, :roll, true)], arrears: rule) == :failed
 }
@@ -145,7 +123,7 @@ test "it's no tie unless yes and no each have half of a total above 0" {
 }
 
 test "a tie is measured against the total that suspended units have left" {
-  rule = reducing(quorum: false, approval: each(false, true))
+  rule = arrears_rule(reduce_quorum: false, reduce_approval: each(false, true))
   expect decide("ssyn", [majority(:units, :roll)], arrears: rule, casting_vote: :yes)
     == if rule.reduce_approval { :passed } else { :failed }
 }
