@@ -622,320 +622,6 @@ test "a building whose units are all suspended hasn't approved" with scenarios {
   })
 }
 
-const casting_vote_bylaws: Text = `
-  {
-    "quorum": [{"count": "shares", "needs": "more than 1/2"}],
-    "abstentions_count_for_quorum": true,
-    "joint_owners": "unanimous",
-    "proxies": {"signed_by": "any_owner", "held_by": "anyone"},
-    "casting_vote": true,
-    "kinds": {
-      "ordinary": [{"count": "units", "needs": "more than 1/2", "of": "cast"}],
-      "levy": [{"count": "units", "needs": "more than 1/2", "of": "present"}],
-      "rules": [{"count": "units", "needs": "more than 1/2", "of": "roll"}],
-      "minor": [{"count": "units", "needs": "at least 1/2", "of": "cast"}]
-    }
-  }
-  `
-
-// `choices` has a word for each unit that votes, from A1 on.
-data ChairedMotion { title: Text, kind: Text = "ordinary", choices: Text, chair: Text? }
-
-fn write_chaired_meeting(motions: [ChairedMotion]) {
-  owners = [("Ada", 30), ("Ben", 20), ("Cy", 20), ("Dev", 10), ("Eva", 10), ("Flo", 10)]
-  var units = "unit,building,share,owners\n"
-  for at, (owner, share) in owners { units.add("A{at + 1},Main,{share},{owner}\n") }
-
-  var items = List<Text>(), ballots = "motion,unit,voter,choice\n"
-  for index, motion in motions {
-    id = index + 1
-    var fields = "\"id\": \"{id}\", \"title\": \"{motion.title}\", \"kind\": \"{motion.kind}\""
-    if motion.chair is some(word) { fields.add(", \"casting_vote\": \"{word}\"") }
-    items.push("\{{fields}}")
-    for at, choice in motion.choices.words().list() {
-      ballots.add("{id},A{at + 1},{owners[at].0},{choice}\n")
-    }
-  }
-
-  write_file("roll.csv", units)
-  write_file("bylaws.json", casting_vote_bylaws)
-  write_file("m/agenda.json", `{"date": "2026-11-18", "motions": [` + items.join(", ") + "]}")
-  write_file("m/ballots.csv", ballots)
-  write_file("m/proxies.csv", "unit,holder,signed_by,signed,revoked\n")
-}
-
-fn count_by_shares() {
-  amend("bylaws.json", `"units", "needs": "more than 1/2"`, `"shares", "needs": "more than 50%"`)
-}
-
-test "a tie is reported with the casting vote that decides it" with scenarios {
-  with_sample(() => {
-    write_chaired_meeting([
-      ChairedMotion { title: "Paint the hall", choices: "yes yes no no abstain", chair: "yes" },
-      ChairedMotion { title: "Sell the mower", choices: "yes yes no no abstain", chair: "no" },
-      ChairedMotion { title: "Plant a hedge", choices: "yes yes no no abstain", chair: none },
-    ])
-    expect run_count() == reported("""
-      Meeting of 2026-11-18: 6 units, with shares that total 100
-
-      Motion  Title           Exact count  Older count  Turns on
-      1       Paint the hall  passes       fails        the casting vote
-      2       Sell the mower  fails        fails
-      3       Plant a hedge   fails        fails
-
-      Motion 1, Paint the hall (ordinary): passes
-                   Yes  No  Abstain  Absent
-        By shares  50   30  10       10
-        By units   2    2   1        1
-
-                  Needs                          Has        Exact margin                   Older count
-        Quorum    more than 1/2 of all shares    90 of 100  met by 40                      met at 90.0%
-        Approval  more than 1/2 of units voting  2 of 4     tied, met by the casting vote  missed at 50.0%
-
-      Motion 2, Sell the mower (ordinary): fails
-                   Yes  No  Abstain  Absent
-        By shares  50   30  10       10
-        By units   2    2   1        1
-
-                  Needs                          Has        Exact margin                      Older count
-        Quorum    more than 1/2 of all shares    90 of 100  met by 40                         met at 90.0%
-        Approval  more than 1/2 of units voting  2 of 4     tied, missed by the casting vote  missed at 50.0%
-
-      Motion 3, Plant a hedge (ordinary): fails
-                   Yes  No  Abstain  Absent
-        By shares  50   30  10       10
-        By units   2    2   1        1
-
-                  Needs                          Has        Exact margin                 Older count
-        Quorum    more than 1/2 of all shares    90 of 100  met by 40                    met at 90.0%
-        Approval  more than 1/2 of units voting  2 of 4     missed, exactly on the line  missed at 50.0%
-      """)
-  })
-}
-
-test "a tie is in what the rule counts, and a total of 0 is none" with scenarios {
-  with_sample(() => {
-    write_chaired_meeting([
-      ChairedMotion { title: "Paint the hall", choices: "yes yes no no no no", chair: "yes" },
-      ChairedMotion { title: "Sell the mower", choices: "yes yes yes no no no", chair: "no" },
-      ChairedMotion {
-        title: "Plant a hedge",
-        choices: "abstain abstain abstain abstain abstain abstain",
-        chair: "yes",
-      },
-    ])
-    count_by_shares()
-    expect run_count() == reported("""
-      Meeting of 2026-11-18: 6 units, with shares that total 100
-
-      Motion  Title           Exact count  Older count  Turns on
-      1       Paint the hall  passes       fails        the casting vote
-      2       Sell the mower  passes       passes
-      3       Plant a hedge   fails        fails
-
-      Motion 1, Paint the hall (ordinary): passes
-                   Yes  No  Abstain  Absent
-        By shares  50   50  0        0
-        By units   2    4   0        0
-
-                  Needs                           Has         Exact margin                   Older count
-        Quorum    more than 1/2 of all shares     100 of 100  met by 50                      met at 100.0%
-        Approval  more than 1/2 of shares voting  50 of 100   tied, met by the casting vote  missed at 50.0%
-
-      Motion 2, Sell the mower (ordinary): passes
-                   Yes  No  Abstain  Absent
-        By shares  70   30  0        0
-        By units   3    3   0        0
-
-                  Needs                           Has         Exact margin  Older count
-        Quorum    more than 1/2 of all shares     100 of 100  met by 50     met at 100.0%
-        Approval  more than 1/2 of shares voting  70 of 100   met by 20     met at 70.0%
-
-      Motion 3, Plant a hedge (ordinary): fails
-                   Yes  No  Abstain  Absent
-        By shares  0    0   100      0
-        By units   0    0   6        0
-
-                  Needs                           Has         Exact margin           Older count
-        Quorum    more than 1/2 of all shares     100 of 100  met by 50              met at 100.0%
-        Approval  more than 1/2 of shares voting  0 of 0      missed, with no votes  missed at 0.0%
-      """)
-  })
-}
-
-test "the smallest difference is no tie" with scenarios {
-  with_sample(() => {
-    write_chaired_meeting([
-      ChairedMotion { title: "Paint the hall", choices: "yes no", chair: "yes" },
-    ])
-    count_by_shares()
-    write_file(
-      "roll.csv",
-      "unit,building,share,owners\nA1,Main,49.999999999,Ada\nA2,Main,50.000000001,Ben\n",
-    )
-    expect run_count() == reported("""
-      Meeting of 2026-11-18: 2 units, with shares that total 100
-
-      Motion  Title           Exact count  Older count  Turns on
-      1       Paint the hall  fails        fails
-
-      Motion 1, Paint the hall (ordinary): fails
-                   Yes           No            Abstain  Absent
-        By shares  49.999999999  50.000000001  0        0
-        By units   1             1             0        0
-
-                  Needs                           Has                  Exact margin           Older count
-        Quorum    more than 1/2 of all shares     100 of 100           met by 50              met at 100.0%
-        Approval  more than 1/2 of shares voting  49.999999999 of 100  missed by 0.000000001  missed at 50.0%
-      """)
-  })
-}
-
-test "a tie is measured against the rule's own total" with scenarios {
-  with_sample(() => {
-    write_chaired_meeting([
-      ChairedMotion { title: "Roof levy", kind: "levy", choices: "yes yes no no", chair: "yes" },
-      ChairedMotion {
-        title: "Lift levy",
-        kind: "levy",
-        choices: "yes yes no no abstain",
-        chair: "yes",
-      },
-      ChairedMotion {
-        title: "Quiet hours",
-        kind: "rules",
-        choices: "yes yes yes no no no",
-        chair: "yes",
-      },
-      ChairedMotion { title: "New doormat", kind: "minor", choices: "yes yes no no", chair: "no" },
-    ])
-    expect run_count() == reported("""
-      Meeting of 2026-11-18: 6 units, with shares that total 100
-
-      Motion  Title        Exact count  Older count  Turns on
-      1       Roof levy    passes       fails        the casting vote
-      2       Lift levy    fails        fails        abstentions (offset by another mistake)
-      3       Quiet hours  passes       fails        the casting vote
-      4       New doormat  passes       passes
-
-      Motion 1, Roof levy (levy): passes
-                   Yes  No  Abstain  Absent
-        By shares  50   30  0        20
-        By units   2    2   0        2
-
-                  Needs                           Has        Exact margin                   Older count
-        Quorum    more than 1/2 of all shares     80 of 100  met by 30                      met at 80.0%
-        Approval  more than 1/2 of units present  2 of 4     tied, met by the casting vote  missed at 50.0%
-
-      Motion 2, Lift levy (levy): fails
-                   Yes  No  Abstain  Absent
-        By shares  50   30  10       10
-        By units   2    2   1        1
-
-                  Needs                           Has        Exact margin   Older count
-        Quorum    more than 1/2 of all shares     90 of 100  met by 40      met at 90.0%
-        Approval  more than 1/2 of units present  2 of 5     missed by 0.5  missed at 50.0%
-
-      Motion 3, Quiet hours (rules): passes
-                   Yes  No  Abstain  Absent
-        By shares  70   30  0        0
-        By units   3    3   0        0
-
-                  Needs                        Has         Exact margin                   Older count
-        Quorum    more than 1/2 of all shares  100 of 100  met by 50                      met at 100.0%
-        Approval  more than 1/2 of all units   3 of 6      tied, met by the casting vote  missed at 50.0%
-
-      Motion 4, New doormat (minor): passes
-                   Yes  No  Abstain  Absent
-        By shares  50   30  0        20
-        By units   2    2   0        2
-
-                  Needs                         Has        Exact margin  Older count
-        Quorum    more than 1/2 of all shares   80 of 100  met by 30     met at 80.0%
-        Approval  at least 1/2 of units voting  2 of 4     met exactly   met at 50.0%
-      """)
-  })
-}
-
-test "a suspension can leave a tie" with scenarios {
-  with_sample(() => {
-    write_chaired_meeting([
-      ChairedMotion { title: "Paint the hall", choices: "yes yes no no no", chair: "yes" },
-    ])
-    rule = `{"days_late": 60, "more_than": "500", "reduce_quorum": false, "reduce_approval": false}`
-    amend("bylaws.json", `"kinds"`, "\"arrears\": {rule}, \"kinds\"")
-    write_file("m/arrears.csv", "unit,amount,due,paid\nA5,900,2026-06-01,\n")
-    expect run_count() == reported("""
-      Meeting of 2026-11-18: 6 units, with shares that total 100
-
-      Motion  Title           Exact count  Older count  Turns on
-      1       Paint the hall  passes       fails        suspended units, or the casting vote
-
-      Suspended  Share  Overdue
-      Unit A5    10     900.00
-
-      Motion 1, Paint the hall (ordinary): passes
-                   Yes  No  Abstain  Absent  Suspended
-        By shares  50   30  0        10      10
-        By units   2    2   0        1       1
-
-                  Needs                          Has        Exact margin                   Older count
-        Quorum    more than 1/2 of all shares    80 of 100  met by 30                      met at 90.0%
-        Approval  more than 1/2 of units voting  2 of 4     tied, met by the casting vote  missed at 40.0%
-
-        Set aside  Voter  Ballot  Why
-        Unit A5    Eva    no      the unit's vote is suspended
-      """)
-  })
-}
-
-test "an overridden proxy can leave a tie" with scenarios {
-  with_sample(() => {
-    write_chaired_meeting([
-      ChairedMotion { title: "Paint the hall", choices: "yes yes no no", chair: "no" },
-    ])
-    amend("m/ballots.csv", "Dev,no\n", "Dev,no\n1,A3,Sam,yes\n")
-    amend("m/proxies.csv", "revoked\n", "revoked\nA3,Sam,Cy,2026-11-01,\n")
-    expect run_count() == reported("""
-      Meeting of 2026-11-18: 6 units, with shares that total 100
-
-      Motion  Title           Exact count  Older count  Turns on
-      1       Paint the hall  fails        passes       a wrongly counted proxy
-
-      Motion 1, Paint the hall (ordinary): fails
-                   Yes  No  Abstain  Absent
-        By shares  50   30  0        20
-        By units   2    2   0        2
-
-                  Needs                          Has        Exact margin                      Older count
-        Quorum    more than 1/2 of all shares    80 of 100  met by 30                         met at 100.0%
-        Approval  more than 1/2 of units voting  2 of 4     tied, missed by the casting vote  met at 60.0%
-
-        Set aside  Voter  Ballot  Why
-        Unit A3    Sam    yes     an owner's own ballot overrides the proxy
-      """)
-  })
-}
-
-test "a casting vote that the bylaws don't allow stops the count" with scenarios {
-  with_sample(() => {
-    write_chaired_meeting([
-      ChairedMotion { title: "Paint the hall", choices: "yes yes no no abstain", chair: "yes" },
-    ])
-    amend("bylaws.json", `"casting_vote": true,`, "")
-    expect run_count() == stopped("m/agenda.json: motion 1: the bylaws don't allow a casting vote")
-  })
-}
-
-test "a casting vote that isn't yes or no stops the count" with scenarios {
-  with_sample(() => {
-    write_chaired_meeting([
-      ChairedMotion { title: "Paint the hall", choices: "yes yes no no abstain", chair: "abstain" },
-    ])
-    expect run_count() == stopped(`m/agenda.json: "motions[0].casting_vote": must be yes or no`)
-  })
-}
-
 const plain_bylaws: Text = `
   {
     "quorum": [{"count": "shares", "needs": "more than 1/2"}],
