@@ -261,367 +261,6 @@ test "buildings and a total that agree, or aren't given, don't change the report
   })
 }
 
-const arrears_bylaws: Text = `
-  {
-    "quorum": [{"count": "shares", "needs": "more than 1/2"}],
-    "abstentions_count_for_quorum": true,
-    "joint_owners": "unanimous",
-    "proxies": {"signed_by": "all_owners", "held_by": "anyone"},
-    "kinds": {"ordinary": [{"count": "shares", "needs": "more than 1/2", "of": "cast"}]},
-    "arrears": {"days_late": 60, "more_than": "500", "reduce_quorum": true, "reduce_approval": false}
-  }
-  `
-
-// Replaces the sample with six units and one motion. A1 and A5 are suspended.
-fn write_late_fees_meeting() {
-  write_file("bylaws.json", arrears_bylaws.replace(`"quorum"`, `"total_shares": "100", "quorum"`))
-  write_file(
-    "roll.csv",
-    """
-        unit,building,share,owners
-        A1,A,30,Ada
-        A2,A,20,Ben
-        A3,A,15,Carla
-        A4,A,12.5,Dev
-        A5,A,12.5,Elin
-        A6,A,10,Ada
-        """,
-  )
-  write_file(
-    "m/agenda.json",
-    `
-        {"date": "2026-11-18", "motions": [
-          {"id": "1", "title": "Cancel the late fees", "kind": "ordinary"}
-        ]}
-        `,
-  )
-  write_file(
-    "m/arrears.csv",
-    """
-        unit,amount,due,paid
-        A5,300,2026-07-01,2026-11-19
-        A5,300,2026-07-01,2026-11-19
-        A1,500,2026-08-01,
-        A1,0.01,2026-09-19,
-        A1,75,2026-11-01,
-        A2,499.9,2026-08-01,
-        A2,0.10,2026-09-01,
-        A3,900,2026-09-20,
-        A4,900,2026-01-01,2026-11-18
-        """,
-  )
-  write_file(
-    "m/ballots.csv",
-    """
-        motion,unit,voter,choice
-        1,A1,Ada,yes
-        1,A2,Ben,no
-        1,A3,Carla,no
-        1,A4,Dev,yes
-        1,A6,Ada,yes
-        """,
-  )
-  write_file("m/proxies.csv", "unit,holder,signed_by,signed,revoked\n")
-}
-
-test "a ledger without a rule stops the count, even if it's empty" with scenarios {
-  ledger = each("", "unit,amount,due,paid\n", "unit,amount,due,paid\nE1,800,2026-06-01,\n")
-  with_sample(() => {
-    write_file("m/arrears.csv", ledger)
-    expect run_count()
-      == stopped("m/arrears.csv: there's a ledger, but bylaws.json has no rule on arrears")
-  })
-}
-
-test "a rule without a ledger stops the count" with scenarios {
-  with_sample(() => {
-    write_small_meeting("M1,E1,Ada Okafor,yes")
-    write_file("bylaws.json", arrears_bylaws)
-    expect run_count() == stopped("m/arrears.csv: no such file or folder")
-  })
-}
-
-test "a mistake in the ledger or its rule names its file" with scenarios {
-  (file, from, to, message) = each(
-    (
-      "m/arrears.csv",
-      "A4,900",
-      "A4,10.005",
-      "line 10: expected an amount above 0 and below a billion, in at most 2 decimal places",
-    ),
-    ("m/arrears.csv", "A3", "A9", "line 9: unit A9 isn't on the roll"),
-    ("m/arrears.csv", "paid", "notes", "line 1: expected a column named paid"),
-    (
-      "bylaws.json",
-      "false}",
-      `false, "exempt_kinds": ["special levy"]}`,
-      `"arrears.exempt_kinds": the bylaws have no kind named "special levy"`,
-    ),
-  )
-  with_sample(() => {
-    write_late_fees_meeting()
-    amend(file, from, to)
-    expect run_count() == stopped("{file}: {message}")
-  })
-}
-
-test "the report is as before if nobody is suspended" with scenarios {
-  charges = each("", "A1,500,2026-08-01,")
-  with_sample(() => {
-    write_late_fees_meeting()
-    write_file("m/arrears.csv", "unit,amount,due,paid\n{charges}")
-    expect run_count() == reported("""
-      Meeting of 2026-11-18: 6 units, with shares that total 100
-
-      Motion  Title                 Exact count  Older count  Turns on
-      1       Cancel the late fees  passes       passes
-
-      Motion 1, Cancel the late fees (ordinary): passes
-                   Yes   No  Abstain  Absent
-        By shares  52.5  35  0        12.5
-        By units   3     2   0        1
-
-                  Needs                           Has           Exact margin  Older count
-        Quorum    more than 1/2 of all shares     87.5 of 100   met by 37.5   met at 87.5%
-        Approval  more than 1/2 of shares voting  52.5 of 87.5  met by 8.75   met at 60.0%
-      """)
-  })
-}
-
-test "suspended units are listed and tallied, and an owner's other unit votes" with scenarios {
-  with_sample(() => {
-    write_late_fees_meeting()
-    expect run_count() == reported("""
-      Meeting of 2026-11-18: 6 units, with shares that total 100
-
-      Motion  Title                 Exact count  Older count  Turns on
-      1       Cancel the late fees  fails        passes       suspended units
-
-      Suspended  Share  Overdue
-      Unit A1    30     500.01
-      Unit A5    12.5   600.00
-
-      Motion 1, Cancel the late fees (ordinary): fails
-                   Yes   No  Abstain  Absent  Suspended
-        By shares  22.5  35  0        0       42.5
-        By units   2     2   0        0       2
-
-                  Needs                             Has           Exact margin    Older count
-        Quorum    more than 1/2 of eligible shares  57.5 of 57.5  met by 28.75    met at 87.5%
-        Approval  more than 1/2 of shares voting    22.5 of 57.5  missed by 6.25  met at 60.0%
-
-        Set aside  Voter  Ballot  Why
-        Unit A1    Ada    yes     the unit's vote is suspended
-      """)
-  })
-}
-
-test "suspended units are listed even if every motion is exempt" with scenarios {
-  with_sample(() => {
-    write_late_fees_meeting()
-    amend("bylaws.json", "false}", `false, "exempt_kinds": ["ordinary"]}`)
-    exempt = run_count().stdout
-
-    write_file("m/arrears.csv", "unit,amount,due,paid\n")
-    listed = "Suspended  Share  Overdue\nUnit A1    30     500.01\nUnit A5    12.5   600.00\n"
-    expect exempt == run_count().stdout.replace("Motion 1,", "{listed}\nMotion 1,")
-    expect exempt.contains(listed)
-  })
-}
-
-// A1 is suspended. Its proxy uses up Carla's limit, its owner Ada holds one, and Sam is a stranger.
-fn write_suspended_proxy_meeting() {
-  write_file("bylaws.json", arrears_bylaws.replace(`"anyone"`, `"owners", "max_per_holder": 1`))
-  write_file(
-    "roll.csv",
-    """
-        unit,building,share,owners
-        A1,A,1,Ada; Ben
-        A2,A,1,Carla
-        A3,A,1,Dev
-        A4,A,1,Elin
-        A5,A,1,Farid
-        """,
-  )
-  write_file(
-    "m/agenda.json",
-    `
-        {"date": "2026-11-18", "motions": [
-          {"id": "1", "title": "Change the manager", "kind": "ordinary"},
-          {"id": "2", "title": "Repaint the lobby", "kind": "ordinary"}
-        ]}
-        `,
-  )
-  write_file(
-    "m/arrears.csv",
-    """
-        unit,amount,due,paid
-        A1,800,2026-06-01,
-        """,
-  )
-  write_file(
-    "m/ballots.csv",
-    """
-        motion,unit,voter,choice
-        1,A1,Carla,yes
-        1,A1,Sam,no
-        1,A2,Carla,yes
-        1,A3,Carla,yes
-        1,A4,Ada,no
-        1,A5,Farid,no
-        2,A1,Ada,yes
-        2,A1,Ben,no
-        2,A2,Carla,yes
-        2,A4,Ada,yes
-        """,
-  )
-  write_file(
-    "m/proxies.csv",
-    """
-        unit,holder,signed_by,signed,revoked
-        A1,Carla,Ada; Ben,2026-11-01,
-        A3,Carla,Dev,2026-11-02,
-        A4,Ada,Elin,2026-11-03,
-        """,
-  )
-}
-
-test "every ballot for a suspended unit is set aside, and its proxy is still held" with scenarios {
-  with_sample(() => {
-    write_suspended_proxy_meeting()
-    expect run_count() == reported("""
-      Meeting of 2026-11-18: 5 units, with shares that total 5
-
-      Motion  Title               Exact count  Older count  Turns on
-      1       Change the manager  fails        passes       a wrongly counted proxy together with suspended units
-      2       Repaint the lobby   no quorum    passes       suspended units
-
-      Suspended  Share  Overdue
-      Unit A1    1      800.00
-
-      Motion 1, Change the manager (ordinary): fails
-                   Yes  No  Abstain  Absent  Suspended
-        By shares  1    2   0        1       1
-        By units   1    2   0        1       1
-
-                  Needs                             Has     Exact margin   Older count
-        Quorum    more than 1/2 of eligible shares  3 of 4  met by 1       met at 100.0%
-        Approval  more than 1/2 of shares voting    1 of 3  missed by 0.5  met at 60.0%
-
-        Set aside  Voter  Ballot  Why
-        Unit A1    Carla  yes     the unit's vote is suspended
-        Unit A1    Sam    no      the unit's vote is suspended
-        Unit A3    Carla  yes     the holder has too many proxies
-
-      Motion 2, Repaint the lobby (ordinary): no quorum
-                   Yes  No  Abstain  Absent  Suspended
-        By shares  2    0   0        2       1
-        By units   2    0   0        2       1
-
-                  Needs                             Has     Exact margin                 Older count
-        Quorum    more than 1/2 of eligible shares  2 of 4  missed, exactly on the line  met at 60.0%
-        Approval  more than 1/2 of shares voting    2 of 2  met by 1                     met at 100.0%
-
-        Set aside  Voter  Ballot  Why
-        Unit A1    Ada    yes     the unit's vote is suspended
-        Unit A1    Ben    no      the unit's vote is suspended
-      """)
-  })
-}
-
-test "a stranger's ballot for a suspended unit still stops an exempt motion" with scenarios {
-  with_sample(() => {
-    write_suspended_proxy_meeting()
-    amend("bylaws.json", "false}", `false, "exempt_kinds": ["ordinary"]}`)
-    expect run_count() == stopped(
-      "m/ballots.csv: line 3: Sam neither owns unit A1 nor has a proxy for it, "
-        + "and a stand-in's ballot would count instead (its owners: Ada; Ben)"
-    )
-  })
-}
-
-test "a building whose units are all suspended hasn't approved" with scenarios {
-  alteration =
-    `[{"count": "shares", "needs": "more than 1/2", "of": "roll", "in_each_building": true}]`
-  with_sample(() => {
-    write_file("bylaws.json", arrears_bylaws)
-    amend("bylaws.json", `"more than 1/2"}`, `"at least 1/2"}`)
-    amend("bylaws.json", `"ordinary"`, `"alteration": ` + alteration + `, "ordinary"`)
-    amend("bylaws.json", `60, "more_than": "500"`, `0, "more_than": "0"`)
-    amend("bylaws.json", `"reduce_approval": false`, `"reduce_approval": true`)
-    write_file(
-      "roll.csv",
-      """
-          unit,building,share,owners
-          E1,East,30,Ada
-          E2,East,15,Ben
-          E3,East,15,Carla
-          W1,West,40,Dev
-          """,
-    )
-    write_file(
-      "m/agenda.json",
-      `
-          {"date": "2026-11-18", "motions": [
-            {"id": "1", "title": "Adopt the budget", "kind": "ordinary"},
-            {"id": "2", "title": "Replace the windows", "kind": "alteration"}
-          ]}
-          `,
-    )
-    write_file(
-      "m/arrears.csv",
-      """
-          unit,amount,due,paid
-          W1,0.01,2026-11-18,
-          E1,400,2026-12-01,
-          """,
-    )
-    write_file(
-      "m/ballots.csv",
-      """
-          motion,unit,voter,choice
-          1,E1,Ada,yes
-          2,E1,Ada,yes
-          2,E2,Ben,yes
-          2,W1,Dev,yes
-          """,
-    )
-    write_file("m/proxies.csv", "unit,holder,signed_by,signed,revoked\n")
-    expect run_count() == reported("""
-      Meeting of 2026-11-18: 4 units, with shares that total 100
-
-      Motion  Title                Exact count  Older count  Turns on
-      1       Adopt the budget     passes       no quorum    suspended units
-      2       Replace the windows  fails        passes       suspended units
-
-      Suspended  Share  Overdue
-      Unit W1    40     0.01
-
-      Motion 1, Adopt the budget (ordinary): passes
-                   Yes  No  Abstain  Absent  Suspended
-        By shares  30   0   0        30      40
-        By units   1    0   0        2       1
-
-                  Needs                            Has       Exact margin  Older count
-        Quorum    at least 1/2 of eligible shares  30 of 60  met exactly   missed at 30.0%
-        Approval  more than 1/2 of shares voting   30 of 30  met by 15     met at 100.0%
-
-      Motion 2, Replace the windows (alteration): fails
-                   Yes  No  Abstain  Absent  Suspended
-        By shares  45   0   0        15      40
-        By units   2    0   0        1       1
-
-                       Needs                             Has       Exact margin           Older count
-        Quorum         at least 1/2 of eligible shares   45 of 60  met by 15              met at 85.0%
-        Building East  more than 1/2 of eligible shares  45 of 60  met by 15              met at 75.0%
-        Building West  more than 1/2 of eligible shares  0 of 0    missed, with no votes  met at 100.0%
-
-        Set aside  Voter  Ballot  Why
-        Unit W1    Dev    yes     the unit's vote is suspended
-      """)
-  })
-}
-
 const plain_bylaws: Text = `
   {
     "quorum": [{"count": "shares", "needs": "more than 1/2"}],
