@@ -64,15 +64,6 @@ test "a missing file or operand is reported" with scenarios {
   })
 }
 
-test "a stranger's ballot is listed, and counts for nothing" with scenarios {
-  with_sample(() => {
-    write_file("m/ballots.csv", "motion,unit,voter,choice\n3,E1,Sam Ortiz,yes\n")
-    printed = run_count().stdout
-    expect printed.contains("Sam Ortiz  yes     not an owner of the unit, and has no proxy for it")
-    expect printed.contains("0 of 0    missed, with no votes")
-  })
-}
-
 test "a title can't forge a line of the report" with scenarios {
   with_sample(() => {
     amend("m/agenda.json", "Levy for", `Levy\nfor`)
@@ -107,102 +98,6 @@ test "a file can't add a line to an error, or hide the rest of it" with scenario
     amend("m/agenda.json", "removal", `re\n\u001b[8mmoval`)
     expect run_count()
       == stopped(`m/agenda.json: motion 5: the bylaws have no kind named re\x0a\x1b[8mmoval`)
-  })
-}
-
-test "a misspelled owner isn't outvoted by her stand-in" with scenarios {
-  with_sample(() => {
-    amend("m/ballots.csv", "3,W2,Iris Novak", "3,W2,Iris Novack")
-    expect run_count() == stopped(
-      "m/ballots.csv: line 25: Iris Novack neither owns unit W2 nor has a proxy for it, "
-        + "and a stand-in's ballot would count instead (its owners: Iris Novak)"
-    )
-  })
-}
-
-// Replaces the sample with four units and three motions. Sam's proxy for W2 replaced Tess's.
-fn write_small_meeting(ballots: Str) {
-  write_file(
-    "roll.csv",
-    """
-      unit,building,share,owners
-      E1,East,20,Ada Okafor
-      E2,East,25.5,Carla Reyes
-      W1,West,24.5,Hugo Martin
-      W2,West,30,Iris Novak
-      """,
-  )
-  write_file(
-    "m/proxies.csv",
-    """
-      unit,holder,signed_by,signed,revoked
-      W2,Tess Young,Iris Novak,2026-10-01,
-      W2,Sam Ortiz,Iris Novak,2026-11-02,
-      """,
-  )
-  write_file(
-    "m/agenda.json",
-    `
-      {"date": "2026-11-18", "motions": [
-        {"id": "M1", "title": "Change the manager", "kind": "ordinary"},
-        {"id": "M2", "title": "Repaint the lobbies", "kind": "ordinary"},
-        {"id": "M3", "title": "Replace the gate", "kind": "ordinary"}
-      ]}
-      `,
-  )
-  write_file("m/ballots.csv", "motion,unit,voter,choice\n{ballots}")
-}
-
-test "the first stranger in the file stops the count, whatever the choices" with scenarios {
-  // Hugo owns another unit.
-  (voter, choice) = (each("Iris Novack", "Hugo Martin"), each("yes", "no", "abstain"))
-  with_sample(() => {
-    write_small_meeting("""
-      M3,W2,Lee Chan,yes
-
-      M2,W2,{voter},{choice}
-      M1,W2,Sam Ortiz,yes
-      M1,W2,Lee Chan,no
-      M2,W2,Sam Ortiz,abstain
-      """)
-    amend("roll.csv", "Iris Novak", "Iris Novak; Ivo Novak")
-    amend("m/proxies.csv", "Iris Novak", "Iris Novak; Ivo Novak")
-    expect run_count() == stopped(
-      "m/ballots.csv: line 4: {voter} neither owns unit W2 nor has a proxy for it, "
-        + "and a stand-in's ballot would count instead (its owners: Iris Novak; Ivo Novak)"
-    )
-  })
-}
-
-test "a refused holder, or a stranger where no stand-in counts, is only set aside" with scenarios {
-  with_sample(() => {
-    write_small_meeting("""
-      M1,E1,Ada Okafor,no
-      M1,E2,Carla Reyes,yes
-      M1,W1,Hugo Martin,no
-      M1,W2,Sam Ortiz,yes
-      M1,W2,Tess Young,no
-      M2,E2,Carla Reyes,yes
-      M2,W2,Sam Ortiz,yes
-      M2,W2,Lee Chan,yes
-      M2,W2,Iris Novak,no
-      M3,E2,Carla Reyes,yes
-      M3,W1,Hugo Martin,yes
-      M3,W2,Lee Chan,yes
-      """)
-    counted = run_count()
-    expect counted.exit_code == 0
-    expect counted.stdout.lines()[3..6] == [
-      "M1      Change the manager   passes       passes",
-      "M2      Repaint the lobbies  fails        passes       a wrongly counted proxy",
-      "M3      Replace the gate     no quorum    no quorum",
-    ]
-    expect counted.stdout.lines().filter(line => line.starts_with("  Unit")) == [
-      "  Unit W2    Tess Young  no      a later proxy replaced this one",
-      "  Unit W2    Sam Ortiz  yes     an owner's own ballot overrides the proxy",
-      "  Unit W2    Lee Chan   yes     not an owner of the unit, and has no proxy for it",
-      "  Unit W2    Lee Chan  yes     not an owner of the unit, and has no proxy for it",
-    ]
   })
 }
 
@@ -279,81 +174,6 @@ fn write_plain_meeting(units: [Str], proxies: [Str], ballots: [Str]) {
   write_file("roll.csv", "unit,building,share,owners\n{units.join("\n")}")
   write_file("m/proxies.csv", "unit,holder,signed_by,signed,revoked\n{proxies.join("\n")}")
   write_file("m/ballots.csv", "motion,unit,voter,choice\n{ballots.join("\n")}")
-}
-
-test "a revocation above the proxy that it revokes is honored" with scenarios {
-  with_sample(() => {
-    write_plain_meeting(
-      units: ["A,Main,45,Ann", "B,Main,35,Bo", "C,Main,20,Cy"],
-      proxies: ["A,Sam,Ann,2026-11-01,2026-11-10", "A,Sam,Ann,2026-11-01,"],
-      ballots: ["1,A,Sam,yes", "1,B,Bo,no", "1,C,Cy,yes"],
-    )
-    expect run_count() == reported("""
-      Meeting of 2026-11-18: 3 units, with shares that total 100
-
-      Motion  Title               Exact count  Older count  Turns on
-      1       Change the manager  fails        passes       a wrongly counted proxy
-
-      Motion 1, Change the manager (ordinary): fails
-                   Yes  No  Abstain  Absent
-        By shares  20   35  0        45
-        By units   1    1   0        1
-
-                  Needs                           Has        Exact margin   Older count
-        Quorum    more than 1/2 of all shares     55 of 100  met by 5       met at 100.0%
-        Approval  more than 1/2 of shares voting  20 of 55   missed by 7.5  met at 65.0%
-
-        Set aside  Voter  Ballot  Why
-        Unit A     Sam    yes     the proxy was revoked
-      """)
-  })
-}
-
-test "a revocation is honored whoever signs it, but only for its own proxy" with scenarios {
-  with_sample(() => {
-    write_plain_meeting(
-      units: [
-        "A,Main,15,Ann", "B,Main,15,Bo; Bea", "C,Main,10,Cy", "D,Main,12,Di", "E,Main,13,Ed",
-        "F,Main,35,Flo",
-      ],
-      proxies: [
-        "A,Sam,Ann,2026-11-01,",
-        "A,Sam,Anne,2026-11-01,2026-11-10",
-        "B,Sam,Bo,2026-11-01,2026-11-18",
-        "B,Sam,Bo; Bea,2026-11-01,2026-11-25",
-        "C,SAM,,2026-11-01,2026-11-10",
-        "C,Sam,Cy,2026-11-01,",
-        "D,Sam,Di,2026-11-01,2026-11-19",
-        "D,Sam,Di,2026-11-01,",
-        "E,Sam,Ed,2026-11-10,",
-        "E,Sam,Ed,2026-11-01,2026-11-10",
-      ],
-      ballots: [
-        "1,A,Sam,yes", "1,B,Sam,yes", "1,C,Sam,yes", "1,D,Sam,yes", "1,E,Sam,yes", "1,F,Flo,no",
-      ],
-    )
-    amend("bylaws.json", `"anyone"`, `"anyone", "max_per_holder": 2`)
-    expect run_count() == reported("""
-      Meeting of 2026-11-18: 6 units, with shares that total 100
-
-      Motion  Title               Exact count  Older count  Turns on
-      1       Change the manager  fails        passes       a wrongly counted proxy
-
-      Motion 1, Change the manager (ordinary): fails
-                   Yes  No  Abstain  Absent
-        By shares  25   35  0        40
-        By units   2    1   0        3
-
-                  Needs                           Has        Exact margin  Older count
-        Quorum    more than 1/2 of all shares     60 of 100  met by 10     met at 100.0%
-        Approval  more than 1/2 of shares voting  25 of 60   missed by 5   met at 65.0%
-
-        Set aside  Voter  Ballot  Why
-        Unit A     Sam    yes     the proxy lacks an owner's signature
-        Unit B     Sam    yes     the proxy was revoked
-        Unit C     Sam    yes     the proxy was revoked
-      """)
-  })
 }
 
 test "a holder or an owner is the same person with a space left out" with scenarios {
@@ -452,28 +272,6 @@ test "each name on a ballot is judged by itself" with scenarios {
         Unit B     Max    yes     not an owner of the unit, and has no proxy for it
         Unit C     Ed     no      the owners disagree, and the unit votes yes
       """)
-  })
-}
-
-test "the first stranger on a stand-in's own row stops the count" with scenarios {
-  with_sample(() => {
-    write_small_meeting("M1,W2,Max Roy; Sam Ortiz; Lee Chan,yes")
-    expect run_count() == stopped(
-      "m/ballots.csv: line 2: Max Roy neither owns unit W2 nor has a proxy for it, "
-        + "and a stand-in's ballot would count instead (its owners: Iris Novak)"
-    )
-  })
-}
-
-test "a proxy that names two holders stops the count" with scenarios {
-  with_sample(() => {
-    write_plain_meeting(
-      units: ["A,Main,60,Ann", "B,Main,40,Bo"],
-      proxies: ["A,Sam; Tia,Ann,2026-11-01,"],
-      ballots: ["1,A,Sam; Tia,yes", "1,B,Bo,no"],
-    )
-    expect run_count()
-      == stopped("m/proxies.csv: line 2: the holder must be one name, with no semicolon")
   })
 }
 

@@ -7,6 +7,13 @@ import ../bylaws { Bylaws }
 import ../fixtures { plain_bylaws }
 import ../main
 
+const roll_csv: Str = embed "../../sample/roll.csv"
+const bylaws_json: Str = embed "../../sample/bylaws.json"
+const agenda_json: Str = embed "../../sample/meeting/agenda.json"
+const ballots_csv: Str = embed "../../sample/meeting/ballots.csv"
+const proxies_csv: Str = embed "../../sample/meeting/proxies.csv"
+const report_txt: Str = embed "../../sample/report.txt"
+
 // A meeting on 2026-11-18. The lists of text are the rows of the CSV files, without their headers.
 pub data TestMeeting {
   bylaws: Bylaws = plain_bylaws,
@@ -70,6 +77,18 @@ pub fn Files.run(self, arguments: Str) -> CommandResult {
 
   result
 }
+
+pub const sample = Files {
+  texts: Map.of_pairs([
+    ("roll.csv", roll_csv),
+    ("bylaws.json", bylaws_json),
+    ("m/agenda.json", agenda_json),
+    ("m/ballots.csv", ballots_csv),
+    ("m/proxies.csv", proxies_csv),
+  ]),
+}
+
+pub const sample_result = CommandResult { stdout: report_txt }
 
 pub fn reported(text: Str) -> CommandResult { CommandResult { stdout: "{text}\n" } }
 
