@@ -3,7 +3,7 @@
 // meeting's Files, or the sample's.
 import json { Json }
 import server/scenarios { CommandResult, run_command }
-import ../bylaws { Bylaws }
+import ../bylaws { Bylaws, read_bylaws }
 import ../fixtures { plain_bylaws }
 import ../main
 
@@ -61,6 +61,8 @@ pub fn Files.holding(take self, path: Str, text: Str) -> Files {
   Files { texts }
 }
 
+pub fn Files.under(self, bylaws: Bylaws) -> Files { @holding("bylaws.json", json.encode(bylaws)) }
+
 pub fn Files.amended(self, path: Str, from: Str, to: Str) -> Files {
   if not @texts[path].contains(from) { panic("{path} doesn't contain {from}") }
   @holding(path, @texts[path].replace(from, to))
@@ -87,6 +89,8 @@ pub const sample = Files {
     ("m/proxies.csv", proxies_csv),
   ]),
 }
+
+pub fn sample_bylaws() -> Bylaws { read_bylaws(bylaws_json) }
 
 pub const sample_result = CommandResult { stdout: report_txt }
 
