@@ -1,7 +1,7 @@
-// The command line, and how a mistake in any file is reported. The command's tests of each other
-// subject are in command/.
+// The command line, the form of the files, and how a mistake in one is reported. The command's
+// tests of each other subject are in command/.
 import server/scenarios
-import ./command/support { sample, sample_result, stopped }
+import ./command/support { Item, TestMeeting, reported, sample, sample_result, stopped }
 
 with scenarios
 
@@ -10,6 +10,44 @@ test "the sample meeting gives the sample report" { expect sample.count() == sam
 test "a missing file or operand is reported" {
   expect sample.run("lost.csv bylaws.json m") == stopped("lost.csv: no such file or folder")
   expect sample.run("roll.csv").exit_code == 2
+}
+
+test "a wrong command line names the operand that's missing" {
+  result = sample.run("roll.csv bylaws.json")
+  expect (result.exit_code, result.stdout) == (2, "")
+  expect result.stderr.contains("MEETING")
+}
+
+test "a spreadsheet's export is read, whatever its columns and their order" {
+  files = TestMeeting {
+    roll: [],
+    motions: [Item { id: "1", title: "Paint the hall" }],
+    ballots: [],
+  }.files()
+    .holding(
+      "roll.csv",
+      "\u{feff}owners,share,unit,building,address\r\n"
+        + "Ann Lee,1.250,A,Main,\"12 Elm St, Apt 1\"\r\n,,,,\r\n",
+    )
+    .holding(
+      "m/ballots.csv",
+      "\u{feff}choice,voter,unit,motion,teller\r\n,,,,\r\nYES,ANN LEE,A,1,Pat\r\n",
+    )
+  expect files.count() == reported("""
+    Meeting of 2026-11-18: 1 unit, with shares that total 1.25
+
+    Motion  Title           Exact count  Older count  Turns on
+    1       Paint the hall  passes       passes
+
+    Motion 1, Paint the hall (ordinary): passes
+                 Yes   No  Abstain  Absent
+      By shares  1.25  0   0        0
+      By units   1     0   0        0
+
+                Needs                           Has           Exact margin  Older count
+      Quorum    more than 1/2 of all shares     1.25 of 1.25  met by 0.625  met at 100.0%
+      Approval  more than 1/2 of shares voting  1.25 of 1.25  met by 0.625  met at 100.0%
+    """)
 }
 
 test "a mistake names its file, and nothing is counted" {

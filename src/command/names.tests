@@ -2,7 +2,7 @@
 import server/scenarios
 import ../bylaws { Bylaws, ProxyRules }
 import ../fixtures { plain_bylaws }
-import ./support { Item, TestMeeting, reported, sample, sample_result }
+import ./support { Item, TestMeeting, reported, sample, sample_result, stopped }
 
 with scenarios
 
@@ -148,4 +148,14 @@ test "each name on a ballot is judged by itself" {
       Unit B     Max    yes     not an owner of the unit, and has no proxy for it
       Unit C     Ed     no      the owners disagree, and the unit votes yes
     """)
+}
+
+test "somebody who's named on a joint ballot can't cast another" {
+  meeting = TestMeeting {
+    roll: ["A,Main,60,Ann; Al", "B,Main,40,Bo"],
+    ballots: ["1,A,Ann; Al,yes", "1,B,Bo,no", "1,A,AL,yes"],
+  }
+
+  expect meeting.count()
+    == stopped("m/ballots.csv: line 4: Al has already voted for unit A on this motion")
 }

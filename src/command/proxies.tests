@@ -92,3 +92,41 @@ test "a proxy that names two holders stops the count" {
   expect meeting.count()
     == stopped("m/proxies.csv: line 2: the holder must be one name, with no semicolon")
 }
+
+test "a proxy that's expired, postdated or an outsider's is set aside, with the reason" {
+  meeting = TestMeeting {
+    bylaws: Bylaws {
+      ..plain_bylaws,
+      proxies: ProxyRules { signed_by: :any_owner, held_by: :owners, valid_days: 30 },
+    },
+    roll: [
+      "A,Main,20,Ann", "B,Main,15,Bo", "C,Main,15,Cy", "D,Main,10,Di", "E,Main,5,Ed",
+      "F,Main,35,Flo",
+    ],
+    proxies: [
+      "A,Flo,Ann,2026-10-19,", "B,Ed,Bo,2026-10-18,", "C,Ed,Cy,2026-11-19,", "D,Sam,Di,2026-11-01,",
+    ],
+    ballots: ["1,A,Flo,yes", "1,B,Ed,yes", "1,C,Ed,yes", "1,D,Sam,yes", "1,E,Ed,yes", "1,F,Flo,no"],
+  }
+
+  expect meeting.count() == reported("""
+    Meeting of 2026-11-18: 6 units, with shares that total 100
+
+    Motion  Title               Exact count  Older count  Turns on
+    1       Change the manager  fails        passes       a wrongly counted proxy
+
+    Motion 1, Change the manager (ordinary): fails
+                 Yes  No  Abstain  Absent
+      By shares  25   35  0        40
+      By units   2    1   0        3
+
+                Needs                           Has        Exact margin  Older count
+      Quorum    more than 1/2 of all shares     60 of 100  met by 10     met at 100.0%
+      Approval  more than 1/2 of shares voting  25 of 60   missed by 5   met at 65.0%
+
+      Set aside  Voter  Ballot  Why
+      Unit B     Ed     yes     the proxy had expired
+      Unit C     Ed     yes     the proxy was signed after the meeting
+      Unit D     Sam    yes     only an owner may hold a proxy
+    """)
+}

@@ -289,6 +289,53 @@ test "an overridden proxy can leave a tie" {
     """)
 }
 
+test "a tie that the chair breaks still needs its quorum and its other approvals" {
+  two_thirds = ApprovalRule { count: :shares, needs: needs("at least 2/3"), of: :cast }
+  meeting = TestMeeting {
+    bylaws: Bylaws {
+      ..plain_bylaws,
+      kinds: Map.of_pairs([
+        ("ordinary", [majority(:units, :cast)]),
+        ("levy", [majority(:units, :cast), two_thirds]),
+      ]),
+      casting_vote: true,
+    },
+    roll: ["A,Main,10,Ann", "B,Main,20,Bo", "C,Main,30,Cy", "D,Main,40,Di"],
+    motions: [
+      paint_the_hall(casting_vote: "yes"),
+      Item { id: "2", title: "Roof levy", kind: "levy", casting_vote: "yes" },
+    ],
+    ballots: ["1,A,Ann,yes", "1,B,Bo,no", "2,A,Ann,yes", "2,B,Bo,no", "2,C,Cy,no", "2,D,Di,yes"],
+  }
+
+  expect meeting.count() == reported("""
+    Meeting of 2026-11-18: 4 units, with shares that total 100
+
+    Motion  Title           Exact count  Older count  Turns on
+    1       Paint the hall  no quorum    no quorum
+    2       Roof levy       fails        fails
+
+    Motion 1, Paint the hall (ordinary): no quorum
+                 Yes  No  Abstain  Absent
+      By shares  10   20  0        70
+      By units   1    1   0        2
+
+                Needs                          Has        Exact margin                   Older count
+      Quorum    more than 1/2 of all shares    30 of 100  missed by 20                   missed at 30.0%
+      Approval  more than 1/2 of units voting  1 of 2     tied, met by the casting vote  missed at 50.0%
+
+    Motion 2, Roof levy (levy): fails
+                 Yes  No  Abstain  Absent
+      By shares  50   50  0        0
+      By units   2    2   0        0
+
+                Needs                          Has         Exact margin                   Older count
+      Quorum    more than 1/2 of all shares    100 of 100  met by 50                      met at 100.0%
+      Approval  more than 1/2 of units voting  2 of 4      tied, met by the casting vote  missed at 50.0%
+      Approval  at least 2/3 of shares voting  50 of 100   missed by 16 2/3               missed at 50.0%
+    """)
+}
+
 test "a casting vote that the bylaws don't allow stops the count" {
   meeting = TestMeeting {
     bylaws: Bylaws { ..by_units, casting_vote: false },
