@@ -1,30 +1,18 @@
 // Gathers all that the report says about each motion of a meeting.
-import ./arrears { Charge, Money }
-import ./bylaws { Bylaws, Measure }
+import ./arrears { Money }
+import ./bylaws { Measure }
 import ./causes { Cause, find_causes }
 import ./count { Count }
 import ./input { BadLine }
 import ./legacy { Legacy, OldCount, OldRule }
-import ./meeting { Meeting, Motion }
+import ./meeting { Motion }
 import ./proxies { Defect, StandIns, Terms }
+import ./records { Records }
 import ./roll { Roll }
-import ./tally { power_for, power_of, total_power }
+import ./suspension { Suspensions, find_suspensions, is_after_suspensions, loses_its_vote }
+import ./tally { power_for, power_of }
 import ./threshold { Weight }
-import ./votes { Ballot, Choice, UnitVote, Vote }
-
-pub data Records {
-  roll: Roll,
-  bylaws: Bylaws,
-  meeting: Meeting,
-  proxies: List<proxies.Proxy>,
-  ledger: List<Charge> = [],
-}
-
-// The suspended units in the roll's order, with what each has overdue.
-pub fn Records.suspended(self) -> Map<Text, Money> {
-  rule = @bylaws.arrears else return Map()
-  arrears.find_suspended(@ledger, rule, @roll, @meeting.date)
-}
+import ./votes { Ballot, Choice, UnitVote, Vote, resolve_all, was_cast }
 
 // Why a ballot isn't its unit's vote.
 pub type Objection =
@@ -33,6 +21,11 @@ pub type Objection =
   | owner_voted
   | bad_proxy(Defect)
   | no_proxy
+
+pub data Audit {
+  suspended: Map<Text, Money>,  // What each suspended unit has overdue, in the roll's order.
+  findings: List<Finding>,
+}
 
 pub data Finding {
   motion: Motion,
@@ -43,7 +36,7 @@ pub data Finding {
   set_aside: List<(Ballot, Objection)>,
 }
 
-pub fn examine(records: Records) -> List<Finding> {
+pub fn examine(records: Records) -> Audit {
   spec at_meeting = Terms {
     roll: records.roll,
     rules: records.bylaws.proxies,
@@ -51,14 +44,16 @@ pub fn examine(records: Records) -> List<Finding> {
   }
 
   // Each motion on the agenda has one finding, in the agenda's order.
-  claim result.size == records.meeting.motions.size
-  claim every at, finding in result { finding.motion == records.meeting.motions.value_at(at) }
+  claim result.findings.size == records.meeting.motions.size
+  claim every at, finding in result.findings {
+    finding.motion == records.meeting.motions.value_at(at)
+  }
 
   // The records alone decide the votes and the count, whatever the older count answers.
-  claim every finding in result {
+  claim every finding in result.findings {
     is_after_suspensions(
       finding.votes,
-      votes.resolve_all(
+      resolve_all(
         records.roll,
         finding.motion.ballots,
         proxies.find_stand_ins(records.proxies, at_meeting).holders,
@@ -69,26 +64,26 @@ pub fn examine(records: Records) -> List<Finding> {
     )
   }
 
-  claim every finding in result {
+  claim every finding in result.findings {
     finding.exact == count.count_motion(records.bylaws, finding.motion, finding.votes)
   }
 
   // No motion passes without a quorum and every approval, and none that has them is defeated.
-  claim every finding in result {
+  claim every finding in result.findings {
     (finding.exact.outcome is :passed)
       == (count.has_quorum(records.bylaws, finding.votes)
         and count.is_approved(records.bylaws, finding.motion, finding.votes))
   }
 
   // No unit loses its vote unless it owes too much, and none loses it on an exempt motion.
-  claim every finding in result {
+  claim every finding in result.findings {
     every entry in finding.votes {
       (entry.vote is :suspended) == loses_its_vote(entry.unit, finding.motion.kind, records)
     }
   }
 
   // Every yes and no is on a ballot for that motion and unit, from somebody entitled to cast it.
-  claim every finding in result {
+  claim every finding in result.findings {
     every entry in finding.votes {
       if entry.vote.choice() is some(choice) and choice is not :abstain {
         any ballot in finding.motion.ballots {
@@ -101,43 +96,41 @@ pub fn examine(records: Records) -> List<Finding> {
   }
 
   // Yes, no, abstain, absent and suspended add up to the whole roll, by shares and by units.
-  claim every finding in result { adds_up(finding.votes, records.roll) }
+  claim every finding in result.findings { adds_up(finding.votes, records.roll) }
 
   terms = Terms { roll: records.roll, rules: records.bylaws.proxies, meeting: records.meeting.date }
   stand_ins = proxies.find_stand_ins(records.proxies, terms)
-  (suspended, nobody) = (Set.of(records.suspended().keys()), Set<Text>())
-  records.meeting.motions.map((_, motion) => {
-    is_exempt = records.bylaws.arrears is some(rule) and rule.exempt_kinds.has(motion.kind)
-    examine_motion(motion, records, stand_ins, if is_exempt { nobody } else { suspended })
-  })
+  suspensions = find_suspensions(records)
+  findings = records.meeting.motions.map(
+    (_, motion) => examine_motion(motion, records, stand_ins, suspensions)
+  )
+  Audit { suspended: suspensions.overdue, findings }
 }
 
 fn examine_motion(
   motion: Motion,
   records: Records,
   stand_ins: StandIns,
-  suspended: Set<Text>,
+  suspensions: Suspensions,
 ) -> Finding {
-  proved require every unit, _ in records.roll {
-    suspended.has(unit) == loses_its_vote(unit, motion.kind, records)
-  }
+  proved require suspensions.follow_from(records)
 
   claim result.motion == motion
   claim is_after_suspensions(
     result.votes,
-    votes.resolve_all(records.roll, motion.ballots, stand_ins.holders, records.bylaws.joint_owners),
+    resolve_all(records.roll, motion.ballots, stand_ins.holders, records.bylaws.joint_owners),
     motion.kind,
     records,
   )
   claim result.exact == count.count_motion(records.bylaws, motion, result.votes)
   claim adds_up(result.votes, records.roll)
   claim every entry in result.votes {
-    votes.was_cast(entry, records.roll, motion.ballots, stand_ins.holders)
+    was_cast(entry, records.roll, motion.ballots, stand_ins.holders)
   }
 
   unsuspended =
-    votes.resolve_all(records.roll, motion.ballots, stand_ins.holders, records.bylaws.joint_owners)
-  resolved = votes.suspend(unsuspended, suspended)
+    resolve_all(records.roll, motion.ballots, stand_ins.holders, records.bylaws.joint_owners)
+  resolved = suspensions.apply_to(unsuspended, motion.kind)
   proof columns_add_up(resolved, records.roll)
   exact = count.count_motion(records.bylaws, motion, resolved)
 
@@ -155,49 +148,6 @@ fn examine_motion(
   })
 
   Finding { motion, votes: resolved, exact, older, turns_on, set_aside }
-}
-
-// Adding, changing or removing the ballots for suspended units changes no vote, figure or outcome.
-pub proof fn suspended_ballots_change_nothing(
-  motion: Motion,
-  other_ballots: List<Ballot>,
-  records: Records,
-  holders: Map<Text, Text>,
-  suspended: Set<Text>,
-) {
-  require motion.ballots.filter(ballot => not suspended.has(ballot.unit))
-    == other_ballots.filter(ballot => not suspended.has(ballot.unit))
-
-  spec rule = records.bylaws.joint_owners
-  spec before =
-    votes.suspend(votes.resolve_all(records.roll, motion.ballots, holders, rule), suspended)
-  spec after =
-    votes.suspend(votes.resolve_all(records.roll, other_ballots, holders, rule), suspended)
-  claim after == before
-  claim count.count_motion(records.bylaws, Motion { ..motion, ballots: other_ballots }, after)
-    == count.count_motion(records.bylaws, motion, before)
-
-  // Each of the other units has the same ballots as before.
-  prove every unit: Text {
-    if not suspended.has(unit) {
-      identical(
-        motion.ballots.filter(ballot => ballot.unit == unit),
-        other_ballots.filter(ballot => ballot.unit == unit),
-      )
-    }
-  } by {
-    keeps_its_ballots(unit, motion.ballots, suspended)
-    keeps_its_ballots(unit, other_ballots, suspended)
-  }
-}
-
-proof fn keeps_its_ballots(unit: Text, ballots: [Ballot], suspended: Set<Text>) {
-  claim if not suspended.has(unit) {
-    ballots.filter(ballot => ballot.unit == unit)
-      == ballots
-        .filter(ballot => not suspended.has(ballot.unit))
-        .filter(ballot => ballot.unit == unit)
-  }
 }
 
 proof fn columns_add_up(entries: [UnitVote], roll: Roll) {
@@ -253,25 +203,6 @@ fn contesting_ballots(finding: Finding, records: Records) -> List<Ballot> {
       and not records.roll[ballot.unit].owners.has(ballot.voter)
       and not on_file.has((ballot.unit, ballot.voter))
   })
-}
-
-spec fn loses_its_vote(unit: Text, kind: Text, records: Records) -> Bool {
-  rule = records.bylaws.arrears else return false
-  not rule.exempt_kinds.has(kind)
-    and arrears.owes_too_much(unit, records.ledger, rule, records.meeting.date)
-}
-
-// `after` is the same as `before`, except that each unit that loses its vote is suspended.
-spec fn is_after_suspensions(
-  after: [UnitVote],
-  before: [UnitVote],
-  kind: Text,
-  records: Records,
-) -> Bool {
-  after.size == before.size and every at, entry in before {
-    vote: Vote = if loses_its_vote(entry.unit, kind, records) { :suspended } else { entry.vote }
-    after[at] == UnitVote { ..entry, vote }
-  }
 }
 
 spec fn adds_up(entries: [UnitVote], roll: Roll) -> Bool {

@@ -1,6 +1,9 @@
 // Generated meetings. There are few people, units and days, so that they often collide.
 import time { Date }
-import ./bylaws { ApprovalRule, Base, Holders, JointRule, Measure, ProxyRules, QuorumRule, Signers }
+import ./arrears { Charge }
+import ./bylaws {
+  ApprovalRule, Base, Bylaws, Holders, JointRule, Measure, ProxyRules, QuorumRule, Signers,
+}
 import ./causes { recount }
 import ./fixtures { arrears_rule, meeting_on, motion_needing, plain_bylaws }
 import ./meeting { CastingVote }
@@ -117,8 +120,8 @@ test "the six mistakes are all that separates the two counts" (
   drawn: DrawnBylaws,
 ) {
   records = records_of(units, drawn)
-  finding = examine(records)[0]
-  unsuspended = examine(Records { ..records, ledger: [] })[0].votes
+  finding = examine(records).findings[0]
+  unsuspended = examine(Records { ..records, ledger: [] }).findings[0].votes
   expect recount([], finding.votes, unsuspended, finding.exact, finding.older)
     == finding.exact.outcome
   expect recount(Cause.all, finding.votes, unsuspended, finding.exact, finding.older)
@@ -134,15 +137,15 @@ test "the six mistakes are all that separates the two counts" (
 
 test "the order of the ballots doesn't matter" (units: [DrawnUnit; 4], drawn: DrawnBylaws) {
   var records = records_of(units, drawn)
-  before = examine(records)[0].exact
+  before = examine(records).findings[0].exact
   records.meeting.motions["1"].ballots.reverse()
-  expect examine(records)[0].exact == before
+  expect examine(records).findings[0].exact == before
 }
 
 test "the older count knows nothing of arrears" (units: [DrawnUnit; 4], drawn: DrawnBylaws) {
   var records = records_of(units, drawn)
-  before = examine(records)[0].older
+  before = examine(records).findings[0].older
   records.bylaws.arrears = none
   records.ledger.clear()
-  expect examine(records)[0].older == before
+  expect examine(records).findings[0].older == before
 }

@@ -1,10 +1,11 @@
 import time { Date }
 import ./arrears { Charge }
-import ./audit { Records }
+import ./audit
 import ./bylaws { Base, Bylaws }
 import ./fixtures { arrears_rule, majority, meeting_on, motion_needing, plain_bylaws }
 import ./meeting { CastingVote, Motion }
 import ./proxies { Proxy }
+import ./records { Records }
 import ./report
 import ./roll { Roll, Share, Unit }
 import ./votes { Ballot, Choice }
@@ -31,7 +32,7 @@ fn compare(
   })
 
   motion = Motion { ..motion_needing([majority(:shares, of)], ["East"]), ballots, casting_vote }
-  findings = audit.examine(Records {
+  found = audit.examine(Records {
     roll: units,
     bylaws: Bylaws {
       ..plain_bylaws,
@@ -49,7 +50,7 @@ fn compare(
     ledger: suspended.map(unit => Charge { unit, amount: 1, due: date, paid: none }),
   })
 
-  finding = findings[0]
+  finding = found.findings[0]
   "{finding.exact.outcome.words}/{finding.older.outcome.words}: {report.causes_text(finding)}"
 }
 

@@ -4,11 +4,12 @@ import io
 import json
 import system
 import ./arrears { Charge, read_ledger }
-import ./audit { Records }
+import ./audit
 import ./bylaws { Bylaws, Mismatch, read_bylaws }
 import ./input { BadLine, People }
 import ./meeting { BadMotion, read_agenda }
 import ./proxies { read_proxies }
+import ./records { Records }
 import ./report
 import ./roll { Roll, read_roll }
 import ./threshold { weight_text }
@@ -25,8 +26,8 @@ Options is cli.Cli { roll as "ROLL", bylaws as "BYLAWS", meeting as "MEETING" }
 fn Options.ballots(self) -> Path { "{@meeting.path()}/ballots.csv" }
 
 // No report counts a stand-in's ballot for a unit that has a stranger's ballot on the same motion.
-claim before report.write(records, findings) {
-  every finding in findings {
+claim before report.write(records, found) {
+  every finding in found.findings {
     every ballot in finding.motion.ballots { not audit.contests_a_proxy(ballot, finding, records) }
   }
 }
@@ -105,9 +106,9 @@ fn run(options: Options) {
   }
 
   claim before report.write(described, written) {
-    last audit.examine(examined) returned found
+    last audit.examine(examined) returned answer
       and identical(examined, described)
-      and identical(found, written)
+      and identical(answer, written)
   }
 
   claim before io.write_stdout(printed) {
@@ -120,9 +121,9 @@ fn run(options: Options) {
   }
 
   records = load_records(options)
-  findings = audit.examine(records)
-  in_file(options.ballots(), () => audit.check_strangers(records, findings))
-  io.write_stdout(report.write(records, findings)) catch e {
+  found = audit.examine(records)
+  in_file(options.ballots(), () => audit.check_strangers(records, found.findings))
+  io.write_stdout(report.write(records, found)) catch e {
     fail Failure { message: "the report is incomplete: {e}" }
   }
 }

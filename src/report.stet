@@ -2,16 +2,18 @@
 import printf
 import unicode
 import ./arrears { Money }
-import ./audit { Finding, Objection, Records }
+import ./audit { Audit, Finding, Objection }
 import ./bylaws { Measure }
 import ./count { Check, Requirement }
 import ./legacy { Reading }
+import ./records { Records }
 import ./roll { Roll, total_shares }
 import ./tally { Tally }
 import ./threshold { Weight, weight_text }
 import ./votes { any_suspended }
 
-pub fn write(records: Records, findings: [Finding]) -> Text {
+pub fn write(records: Records, audit: Audit) -> Text {
+  Audit { suspended, findings } = audit
   units = records.roll.size.with_noun("unit", "units")
   shares = weight_text(total_shares(records.roll))
   heading = "Meeting of {records.meeting.date}: {units}, with shares that total {shares}\n"
@@ -20,7 +22,6 @@ pub fn write(records: Records, findings: [Finding]) -> Text {
     findings.map(summary_row),
   )
   var parts: List<Text> = [heading, summary]
-  suspended = records.suspended()
   if not suspended.is_empty() { parts.push(suspended_units(suspended, records.roll)) }
 
   (parts + findings.map(section)).join("\n")

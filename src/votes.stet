@@ -56,19 +56,6 @@ pub fn resolve_all(
   })
 }
 
-// Takes the vote from each of `units`, whatever was cast for it.
-pub fn suspend(votes: [UnitVote], units: Set<Text>) -> List<UnitVote> {
-  claim result.size == votes.size
-  claim every at, entry in votes {
-    result[at] == if units.has(entry.unit) { UnitVote { ..entry, vote: :suspended } } else { entry }
-  }
-
-  votes.map(entry => UnitVote {
-    ..entry,
-    vote: if units.has(entry.unit) { :suspended } else { entry.vote },
-  })
-}
-
 pub fn any_suspended(votes: [UnitVote]) -> Bool { votes.any(entry => entry.vote is :suspended) }
 
 // `ballots` are all for one unit, and `holder` is its authorized stand-in.
