@@ -1,12 +1,12 @@
 // Gathers all that the report says about each motion of a meeting.
 import ./arrears { Money }
 import ./bylaws { Measure }
-import ./causes { Cause, find_causes }
+import ./causes { Cause, Counts }
 import ./count { Count }
 import ./input { BadLine }
-import ./legacy { Legacy, OldCount, OldRule }
+import ./legacy { OldCount, older_count }
 import ./meeting { Motion }
-import ./proxies { Defect, StandIns, Terms }
+import ./proxies { Defect, Proxy, StandIns, Terms, find_stand_ins, is_authorized }
 import ./records { Records }
 import ./roll { Roll }
 import ./suspension { Suspensions, find_suspensions, is_after_suspensions, loses_its_vote }
@@ -56,7 +56,7 @@ pub fn examine(records: Records) -> Audit {
       resolve_all(
         records.roll,
         finding.motion.ballots,
-        proxies.find_stand_ins(records.proxies, at_meeting).holders,
+        find_stand_ins(records.proxies, at_meeting).holders,
         records.bylaws.joint_owners,
       ),
       finding.motion.kind,
@@ -99,7 +99,7 @@ pub fn examine(records: Records) -> Audit {
   claim every finding in result.findings { adds_up(finding.votes, records.roll) }
 
   terms = Terms { roll: records.roll, rules: records.bylaws.proxies, meeting: records.meeting.date }
-  stand_ins = proxies.find_stand_ins(records.proxies, terms)
+  stand_ins = find_stand_ins(records.proxies, terms)
   suspensions = find_suspensions(records)
   findings = records.meeting.motions.map(
     (_, motion) => examine_motion(motion, records, stand_ins, suspensions)
@@ -128,18 +128,16 @@ fn examine_motion(
     was_cast(entry, records.roll, motion.ballots, stand_ins.holders)
   }
 
-  unsuspended =
+  votes_before_suspension =
     resolve_all(records.roll, motion.ballots, stand_ins.holders, records.bylaws.joint_owners)
-  resolved = suspensions.apply_to(unsuspended, motion.kind)
-  proof columns_add_up(resolved, records.roll)
-  exact = count.count_motion(records.bylaws, motion, resolved)
+  votes = suspensions.apply_to(votes_before_suspension, motion.kind)
+  proof columns_add_up(votes, records.roll)
 
-  on_file = records.proxies.map(proxy => (proxy.unit, proxy.holder))
-  rules = exact.checks.map(check => OldRule.of(check.requirement))
-  older = Legacy.count_motion(records.roll, on_file, motion.ballots, rules)
-  turns_on = find_causes(resolved, unsuspended, exact, older)
+  exact = count.count_motion(records.bylaws, motion, votes)
+  older = older_count(records.roll, records.proxies, motion.ballots, exact)
+  turns_on = Counts { votes, votes_before_suspension, exact, older }.find_causes()
 
-  by_unit = Map.of(resolved, entry => (entry.unit, entry.vote))
+  by_unit = Map.of(votes, entry => (entry.unit, entry.vote))
   set_aside = motion.ballots.filter_map(ballot => {
     (
       ballot,
@@ -147,14 +145,14 @@ fn examine_motion(
     )
   })
 
-  Finding { motion, votes: resolved, exact, older, turns_on, set_aside }
+  Finding { motion, votes, exact, older, turns_on, set_aside }
 }
 
-proof fn columns_add_up(entries: [UnitVote], roll: Roll) {
-  require entries.size == roll.size
-  require every at, entry in entries { entry.share == roll.value_at(at).share }
+proof fn columns_add_up(votes: [UnitVote], roll: Roll) {
+  require votes.size == roll.size
+  require every at, entry in votes { entry.share == roll.value_at(at).share }
 
-  claim adds_up(entries, roll)
+  claim adds_up(votes, roll)
 }
 
 fn objection_to(ballot: Ballot, owners: [Text], vote: Vote, stand_ins: StandIns) -> Objection? {
@@ -205,25 +203,25 @@ fn contesting_ballots(finding: Finding, records: Records) -> List<Ballot> {
   })
 }
 
-spec fn adds_up(entries: [UnitVote], roll: Roll) -> Bool {
-  all_columns(entries, :shares) == roll.values().sum(unit => unit.share.units)
-    and all_columns(entries, :units) == roll.size * Weight(1).units
+spec fn adds_up(votes: [UnitVote], roll: Roll) -> Bool {
+  all_columns(votes, :shares) == roll.values().sum(unit => unit.share.units)
+    and all_columns(votes, :units) == roll.size * Weight(1).units
 }
 
-spec fn all_columns(entries: [UnitVote], measure: Measure) -> Int {
-  power_for(:yes, entries, measure, none)
-    + power_for(:no, entries, measure, none)
-    + power_for(:abstain, entries, measure, none)
-    + power_of(:absent, entries, measure, none)
-    + power_of(:suspended, entries, measure, none)
+spec fn all_columns(votes: [UnitVote], measure: Measure) -> Int {
+  power_for(:yes, votes, measure, none)
+    + power_for(:no, votes, measure, none)
+    + power_for(:abstain, votes, measure, none)
+    + power_of(:absent, votes, measure, none)
+    + power_of(:suspended, votes, measure, none)
 }
 
-spec fn is_entitled(ballot: Ballot, on_file: [proxies.Proxy], terms: Terms) -> Bool {
+spec fn is_entitled(ballot: Ballot, proxies: [Proxy], terms: Terms) -> Bool {
   unit = terms.roll.get(ballot.unit) else return false
-  unit.owners.has(ballot.voter) or any proxy in on_file {
+  unit.owners.has(ballot.voter) or any proxy in proxies {
     proxy.unit == ballot.unit
       and proxy.holder == ballot.voter
-      and proxies.is_authorized(proxy, on_file, terms)
+      and is_authorized(proxy, proxies, terms)
   }
 }
 

@@ -4,10 +4,8 @@ import ./arrears { Charge }
 import ./bylaws {
   ApprovalRule, Base, Bylaws, Holders, JointRule, Measure, ProxyRules, QuorumRule, Signers,
 }
-import ./causes { recount }
 import ./fixtures { arrears_rule, meeting_on, motion_needing, plain_bylaws }
 import ./meeting { CastingVote }
-import ./proxies { Proxy }
 import ./roll { Share, Unit }
 import ./threshold { Comparison, Threshold }
 
@@ -55,7 +53,7 @@ fn DrawnRule.needs(self) -> Threshold {
 fn march(day: Few) -> Date { Date.of(2027, 3, day + 1) else panic("that's a date") }
 
 fn records_of(units: [DrawnUnit], drawn: DrawnBylaws) -> Records {
-  var on_roll = Roll(), on_file = List<Proxy>(), ballots = List<Ballot>(), ledger = List<Charge>()
+  var on_roll = Roll(), proxies = List<Proxy>(), ballots = List<Ballot>(), ledger = List<Charge>()
   for at, entry in units {
     unit = "{at}"
     building = if entry.is_east { "East" } else { "West" }
@@ -75,7 +73,7 @@ fn records_of(units: [DrawnUnit], drawn: DrawnBylaws) -> Records {
     }
 
     if entry.proxy is some(DrawnProxy { holder, signer, day }) {
-      on_file.push(Proxy {
+      proxies.push(Proxy {
         unit,
         holder: "{holder}",
         signers: ["{signer}"],
@@ -110,7 +108,7 @@ fn records_of(units: [DrawnUnit], drawn: DrawnBylaws) -> Records {
       casting_vote: true,
     },
     meeting: meeting_on(march(2), motion),
-    proxies: on_file,
+    proxies,
     ledger,
   }
 }
@@ -121,16 +119,20 @@ test "the six mistakes are all that separates the two counts" (
 ) {
   records = records_of(units, drawn)
   finding = examine(records).findings[0]
-  unsuspended = examine(Records { ..records, ledger: [] }).findings[0].votes
-  expect recount([], finding.votes, unsuspended, finding.exact, finding.older)
-    == finding.exact.outcome
-  expect recount(Cause.all, finding.votes, unsuspended, finding.exact, finding.older)
-    == finding.older.outcome
+  counts = Counts {
+    votes: finding.votes,
+    votes_before_suspension: examine(Records { ..records, ledger: [] }).findings[0].votes,
+    exact: finding.exact,
+    older: finding.older,
+  }
+
+  expect counts.recount([]) == finding.exact.outcome
+  expect counts.recount(Cause.all) == finding.older.outcome
 
   // It holds for each threshold too, where one that's missed can't hide another.
   for at, check in finding.exact.checks {
     alone = Count { ..finding.exact, checks: [check] }
-    outcome = recount(Cause.all, finding.votes, unsuspended, alone, finding.older)
+    outcome = Counts { ..counts, exact: alone }.recount(Cause.all)
     expect (outcome is :passed) == finding.older.readings[at].is_met
   }
 }

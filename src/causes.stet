@@ -13,21 +13,23 @@ pub table Cause | words: Str {
   casting_vote  | "the casting vote"
 }
 
+// A motion's two counts, with the votes that the exact one was made from.
+pub data Counts {
+  votes: [UnitVote],
+  votes_before_suspension: [UnitVote],  // As they would be if nobody owed anything.
+  exact: read Count,
+  older: read OldCount,
+}
+
 // Returns each smallest mix of mistakes that's enough to give the older count's outcome. If the two
 // counts agree, it returns those that would change the outcome, and that other mistakes cancel.
-// `unsuspended` has the votes as they would be if nobody owed anything.
-pub fn find_causes(
-  votes: [UnitVote],
-  unsuspended: [UnitVote],
-  exact: Count,
-  older: OldCount,
-) -> List<List<Cause>> {
-  agree = exact.outcome == older.outcome
+pub fn Counts.find_causes(self) -> List<List<Cause>> {
+  agree = @exact.outcome == @older.outcome
 
   // Each mistake doubles the recounts, so leave out those that can't matter.
   possible = Cause.all.filter(cause => match cause {
-    :suspended => any_suspended(votes)
-    :casting_vote => exact.checks.any(check => check.casting_vote is not none)
+    :suspended => any_suspended(@votes)
+    :casting_vote => @exact.checks.any(check => check.casting_vote is not none)
     else => true
   })
 
@@ -35,8 +37,8 @@ pub fn find_causes(
   for mix in all_mixes(possible) {
     if found.any(smaller => smaller.all(cause => mix.has(cause))) { continue }
 
-    outcome = recount(mix, votes, unsuspended, exact, older)
-    if outcome != exact.outcome and (agree or outcome == older.outcome) { found.push(mix) }
+    outcome = @recount(mix)
+    if outcome != @exact.outcome and (agree or outcome == @older.outcome) { found.push(mix) }
   }
 
   if found.is_empty() and not agree { panic("the older count makes no other kind of mistake") }
@@ -51,22 +53,16 @@ fn all_mixes(causes: [Cause]) -> List<List<Cause>> {
 }
 
 // The outcome of a count that makes just these mistakes.
-pub fn recount(
-  mistakes: [Cause],
-  votes: [UnitVote],
-  unsuspended: [UnitVote],
-  exact: Count,
-  older: OldCount,
-) -> Outcome {
-  entries = if mistakes.has(:suspended) { unsuspended } else { votes }
+pub fn Counts.recount(self, mistakes: [Cause]) -> Outcome {
+  votes = if mistakes.has(:suspended) { @votes_before_suspension } else { @votes }
 
   // The older count keeps two piles of ballots, and a unit may be in both.
   in_person =
-    entries.map(entry => UnitVote { ..entry, vote: vote_in_person(entry, mistakes, older) })
-  by_proxy = entries.map(entry => UnitVote { ..entry, vote: vote_by_proxy(entry, mistakes, older) })
+    votes.map(entry => UnitVote { ..entry, vote: vote_in_person(entry, mistakes, @older) })
+  by_proxy = votes.map(entry => UnitVote { ..entry, vote: vote_by_proxy(entry, mistakes, @older) })
   (owners, proxies) = (Poll(in_person), Poll(by_proxy))
 
-  checks = exact.checks.map(check => {
+  checks = @exact.checks.map(check => {
     Requirement { purpose, measure, building, .. } = check.requirement
     Check {
       requirement: Requirement { ..check.requirement, purpose: purpose_with(mistakes, purpose) },

@@ -1,6 +1,7 @@
 // The way in to the older Python module, legacy/condo_count.py. legacy.py answers this port.
-import ./count { Outcome, Requirement }
+import ./count { Count, Outcome, Requirement }
 import ./input { BadLine }
+import ./proxies { Proxy }
 import ./roll { Roll }
 import ./threshold { Threshold, Weight }
 import ./votes { Ballot, Choice }
@@ -17,7 +18,7 @@ pub data OldRule {
   building: Text?,
 }
 
-pub fn OldRule.of(requirement: Requirement) -> OldRule {
+fn OldRule.of(requirement: Requirement) -> OldRule {
   OldRule {
     is_quorum: requirement.purpose is :quorum(_),
     by_units: requirement.measure is :units,
@@ -45,4 +46,11 @@ pub port Legacy {
     -> OldCount
 
   reaches_when_rounded(part: Weight, whole: Weight, threshold: Threshold) readonly -> Bool
+}
+
+// Has the older module count a motion against the same thresholds as its exact count.
+pub fn older_count(roll: Roll, proxies: [Proxy], ballots: [Ballot], exact: Count) -> OldCount {
+  on_file = proxies.map(proxy => (proxy.unit, proxy.holder))
+  rules = exact.checks.map(check => OldRule.of(check.requirement))
+  Legacy.count_motion(roll, on_file, ballots, rules)
 }

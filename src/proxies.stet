@@ -232,9 +232,9 @@ spec fn is_replaced(at: Int, by_date: [Proxy], terms: Terms) -> Bool {
   }
 }
 
-pub spec fn is_authorized(proxy: Proxy, on_file: [Proxy], terms: Terms) -> Bool {
+pub spec fn is_authorized(proxy: Proxy, proxies: [Proxy], terms: Terms) -> Bool {
   took_effect(proxy, terms)
-    and not is_revoked(proxy, on_file, terms.meeting)
+    and not is_revoked(proxy, proxies, terms.meeting)
     and (if terms.rules.valid_days is some(days) {
       time.days_between(proxy.signed, terms.meeting) <= days
     } else {
@@ -243,8 +243,8 @@ pub spec fn is_authorized(proxy: Proxy, on_file: [Proxy], terms: Terms) -> Bool 
 }
 
 // Any of a proxy's rows can revoke it, wherever that row is and whoever signed it.
-spec fn is_revoked(proxy: Proxy, on_file: [Proxy], meeting: Date) -> Bool {
-  any row in on_file {
+spec fn is_revoked(proxy: Proxy, proxies: [Proxy], meeting: Date) -> Bool {
+  any row in proxies {
     row.unit == proxy.unit
       and row.holder == proxy.holder
       and row.signed == proxy.signed
