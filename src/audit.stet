@@ -3,24 +3,16 @@ import ./arrears { Money }
 import ./bylaws { Measure }
 import ./causes { Cause, Counts }
 import ./count { Count }
-import ./input { BadLine }
 import ./legacy { OldCount, older_count }
 import ./meeting { Motion }
-import ./proxies { Defect, Proxy, StandIns, Terms, find_stand_ins, is_authorized }
+import ./objections { SetAside, find_set_aside, lists_the_strangers }
+import ./proxies { Proxy, StandIns, Terms, find_stand_ins, is_authorized }
 import ./records { Records }
 import ./roll { Roll }
 import ./suspension { Suspensions, find_suspensions, is_after_suspensions, loses_its_vote }
 import ./tally { power_for, power_of }
 import ./threshold { Weight }
-import ./votes { Ballot, Choice, UnitVote, Vote, resolve_all, was_cast }
-
-// Why a ballot isn't its unit's vote.
-pub type Objection =
-  | suspended
-  | owners_disagree(Choice)
-  | owner_voted
-  | bad_proxy(Defect)
-  | no_proxy
+import ./votes { Ballot, UnitVote, resolve_all, was_cast }
 
 pub data Audit {
   suspended: Map<Text, Money>,  // What each suspended unit has overdue, in the roll's order.
@@ -33,7 +25,7 @@ pub data Finding {
   exact: Count,
   older: OldCount,
   turns_on: List<List<Cause>>,
-  set_aside: List<(Ballot, Objection)>,
+  set_aside: List<SetAside>,
 }
 
 pub fn examine(records: Records) -> Audit {
@@ -98,6 +90,11 @@ pub fn examine(records: Records) -> Audit {
   // Yes, no, abstain, absent and suspended add up to the whole roll, by shares and by units.
   claim every finding in result.findings { adds_up(finding.votes, records.roll) }
 
+  // The ballots that are set aside as strangers' are just those, so the stop can rely on that list.
+  claim every finding in result.findings {
+    lists_the_strangers(finding.set_aside, finding.motion.ballots, finding.votes, records)
+  }
+
   terms = Terms { roll: records.roll, rules: records.bylaws.proxies, meeting: records.meeting.date }
   stand_ins = find_stand_ins(records.proxies, terms)
   suspensions = find_suspensions(records)
@@ -113,7 +110,7 @@ fn examine_motion(
   stand_ins: StandIns,
   suspensions: Suspensions,
 ) -> Finding {
-  proved require suspensions.follow_from(records)
+  proved require suspensions.follow_from(records), stand_ins.account_for(records.proxies)
 
   claim result.motion == motion
   claim is_after_suspensions(
@@ -123,7 +120,11 @@ fn examine_motion(
     records,
   )
   claim result.exact == count.count_motion(records.bylaws, motion, result.votes)
+  claim (result.exact.outcome is :passed)
+    == (count.has_quorum(records.bylaws, result.votes)
+      and count.is_approved(records.bylaws, motion, result.votes))
   claim adds_up(result.votes, records.roll)
+  claim lists_the_strangers(result.set_aside, motion.ballots, result.votes, records)
   claim every entry in result.votes {
     was_cast(entry, records.roll, motion.ballots, stand_ins.holders)
   }
@@ -136,15 +137,7 @@ fn examine_motion(
   exact = count.count_motion(records.bylaws, motion, votes)
   older = older_count(records.roll, records.proxies, motion.ballots, exact)
   turns_on = Counts { votes, votes_before_suspension, exact, older }.find_causes()
-
-  by_unit = Map.of(votes, entry => (entry.unit, entry.vote))
-  set_aside = motion.ballots.filter_map(ballot => {
-    (
-      ballot,
-      try objection_to(ballot, records.roll[ballot.unit].owners, by_unit[ballot.unit], stand_ins),
-    )
-  })
-
+  set_aside = find_set_aside(motion.ballots, votes, records, stand_ins)
   Finding { motion, votes, exact, older, turns_on, set_aside }
 }
 
@@ -153,54 +146,6 @@ proof fn columns_add_up(votes: [UnitVote], roll: Roll) {
   require every at, entry in votes { entry.share == roll.value_at(at).share }
 
   claim adds_up(votes, roll)
-}
-
-fn objection_to(ballot: Ballot, owners: [Text], vote: Vote, stand_ins: StandIns) -> Objection? {
-  if vote is :suspended { return :suspended }
-  if owners.has(ballot.voter) {
-    :by_owners(choice) = vote else panic("an owner's ballot makes the vote the owners'")
-    return if choice == ballot.choice { none } else { :owners_disagree(choice) }
-  }
-
-  if stand_ins.holders.get(ballot.unit) == ballot.voter {
-    return if vote is :by_owners(_) { :owner_voted } else { none }
-  }
-
-  defect = stand_ins.refused.get((ballot.unit, ballot.voter)) else return :no_proxy
-  :bad_proxy(defect)
-}
-
-// A stranger may be an owner whose name was mistyped, and whose ballot should override the proxy.
-// That's for the tellers to settle.
-pub fn check_strangers(records: Records, findings: [Finding]) {
-  claim succeeds == every finding in findings {
-    every ballot in finding.motion.ballots { not contests_a_proxy(ballot, finding, records) }
-  }
-
-  contesting = findings.flat_map(finding => contesting_ballots(finding, records))
-  Ballot { unit, voter, line, .. } = contesting.min_by(ballot => ballot.line) else return
-  owners = records.roll[unit].owners.join("; ")
-  fail BadLine {
-    line,
-    reason: "{voter} neither owns unit {unit} nor has a proxy for it, "
-      + "and a stand-in's ballot would count instead (its owners: {owners})",
-  }
-}
-
-fn contesting_ballots(finding: Finding, records: Records) -> List<Ballot> {
-  claim every ballot: Ballot {
-    result.has(ballot)
-      == (finding.motion.ballots.has(ballot) and contests_a_proxy(ballot, finding, records))
-  }
-
-  on_file = Set.of(records.proxies.map(proxy => (proxy.unit, proxy.holder)))
-  by_proxy =
-    Set.of(finding.votes.filter(entry => entry.vote is :by_proxy(_)).map(entry => entry.unit))
-  finding.motion.ballots.filter(ballot => {
-    by_proxy.has(ballot.unit)
-      and not records.roll[ballot.unit].owners.has(ballot.voter)
-      and not on_file.has((ballot.unit, ballot.voter))
-  })
 }
 
 spec fn adds_up(votes: [UnitVote], roll: Roll) -> Bool {
@@ -223,13 +168,4 @@ spec fn is_entitled(ballot: Ballot, proxies: [Proxy], terms: Terms) -> Bool {
       and proxy.holder == ballot.voter
       and is_authorized(proxy, proxies, terms)
   }
-}
-
-// The ballot is a stranger's, and its unit's vote is a stand-in's.
-pub spec fn contests_a_proxy(ballot: Ballot, finding: Finding, records: Records) -> Bool {
-  (any entry in finding.votes { entry.unit == ballot.unit and entry.vote is :by_proxy(_) })
-    and not (records.roll.get(ballot.unit) is some(unit) and unit.owners.has(ballot.voter))
-    and not any proxy in records.proxies {
-      proxy.unit == ballot.unit and proxy.holder == ballot.voter
-    }
 }

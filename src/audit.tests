@@ -8,6 +8,7 @@ import ./fixtures { arrears_rule, meeting_on, motion_needing, plain_bylaws }
 import ./meeting { CastingVote }
 import ./roll { Share, Unit }
 import ./threshold { Comparison, Threshold }
+import ./votes { Choice }
 
 type Person = ann | bo | cy
 type Few = Int where 0 <= it <= 3

@@ -12,6 +12,7 @@ import ./proxies { read_proxies }
 import ./records { Records }
 import ./report
 import ./roll { Roll, read_roll }
+import ./strangers { check_strangers, contests_a_proxy }
 import ./threshold { weight_text }
 
 // Counts a meeting's votes exactly, and compares the outcomes with the older count's.
@@ -28,7 +29,7 @@ fn Options.ballots(self) -> Path { "{@meeting.path()}/ballots.csv" }
 // No report counts a stand-in's ballot for a unit that has a stranger's ballot on the same motion.
 claim before report.write(records, found) {
   every finding in found.findings {
-    every ballot in finding.motion.ballots { not audit.contests_a_proxy(ballot, finding, records) }
+    every ballot in finding.motion.ballots { not contests_a_proxy(ballot, finding, records) }
   }
 }
 
@@ -122,7 +123,7 @@ fn run(options: Options) {
 
   records = load_records(options)
   found = audit.examine(records)
-  in_file(options.ballots(), () => audit.check_strangers(records, found.findings))
+  in_file(options.ballots(), () => check_strangers(records, found.findings))
   io.write_stdout(report.write(records, found)) catch e {
     fail Failure { message: "the report is incomplete: {e}" }
   }

@@ -47,6 +47,8 @@ pub fn find_stand_ins(proxies: [Proxy], terms: Terms) -> StandIns {
   // The stand-ins are exactly those whom the bylaws accept, so no good proxy is refused.
   claim are_stand_ins(result.holders, in_signing_order(proxies), terms)
 
+  claim result.account_for(proxies)
+
   judge_in_order(in_signing_order(proxies), terms)
 }
 
@@ -63,6 +65,7 @@ fn in_signing_order(proxies: [Proxy]) -> List<Proxy> {
 
 fn judge_in_order(by_date: [Proxy], terms: Terms) -> StandIns {
   claim are_stand_ins(result.holders, by_date, terms)
+  claim result.account_for(by_date)
 
   latest = find_latest(by_date, terms)
   revoked = find_revoked(by_date, terms.meeting)
@@ -79,6 +82,14 @@ fn judge_in_order(by_date: [Proxy], terms: Terms) -> StandIns {
       if is_accepted(i, by_date, terms) {
         stand_ins.holders.get(by_date[i].unit) == by_date[i].holder
       }
+    }
+
+    invariant every key, _ in stand_ins.refused {
+      any i in 0..at { (by_date[i].unit, by_date[i].holder) == key }
+    }
+
+    invariant every i in 0..at {
+      is_accepted(i, by_date, terms) or stand_ins.refused.has((by_date[i].unit, by_date[i].holder))
     }
 
     invariant if terms.rules.max_per_holder is some(limit) {
@@ -190,6 +201,16 @@ pub fn read_proxies(text: Str, roll: Roll, edit people: People) -> List<Proxy> {
 
 // The rest says which proxies the bylaws accept, for the claims. It uses none of the code above.
 // `by_date` has the proxies in the order that they were signed.
+
+// Somebody is a unit's stand-in, or was refused as one, exactly when they have a proxy for it.
+pub spec fn StandIns.account_for(self, proxies: [Proxy]) -> Bool {
+  every unit: Text {
+    every holder: Text {
+      (@holders.get(unit) == holder or @refused.has((unit, holder)))
+        == any proxy in proxies { proxy.unit == unit and proxy.holder == holder }
+    }
+  }
+}
 
 // Each stand-in holds an accepted proxy, and each accepted proxy's holder is the stand-in.
 spec fn are_stand_ins(holders: Map<Text, Text>, by_date: [Proxy], terms: Terms) -> Bool {

@@ -2,10 +2,11 @@
 import printf
 import unicode
 import ./arrears { Money }
-import ./audit { Audit, Finding, Objection }
+import ./audit { Audit, Finding }
 import ./bylaws { Measure }
 import ./count { Check, Requirement }
 import ./legacy { Reading }
+import ./objections { Objection, SetAside }
 import ./records { Records }
 import ./roll { Roll, total_shares }
 import ./tally { Tally }
@@ -132,7 +133,7 @@ fn verdict(is_met: Bool) -> Str {
 
 fn set_aside(finding: Finding) -> Text {
   var rows = List<List<Text>>()
-  for (ballot, objection) in finding.set_aside {
+  for SetAside { ballot, objection } in finding.set_aside {
     rows.push(["Unit {ballot.unit}", ballot.voter, ballot.choice.name, objection_text(objection)])
   }
 
@@ -146,7 +147,7 @@ fn objection_text(objection: Objection) -> Text {
     :owners_disagree(choice) => "the owners disagree, and the unit votes {choice.name}"
     :owner_voted => "an owner's own ballot overrides the proxy"
     :bad_proxy(defect) => defect.reason
-    :no_proxy => "not an owner of the unit, and has no proxy for it"
+    :stranger => "not an owner of the unit, and has no proxy for it"
   }
 }
 
