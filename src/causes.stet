@@ -29,7 +29,8 @@ pub fn Counts.find_causes(self) -> List<List<Cause>> {
   // Each mistake doubles the recounts, so leave out those that can't matter.
   possible = Cause.all.filter(cause => match cause {
     :suspended => any_suspended(@votes)
-    :casting_vote => @exact.checks.any(check => check.casting_vote is not none)
+    :casting_vote =>
+      @exact.checks.any(check => check.casting_vote is not none and check.requirement.can_be_tied())
     else => true
   })
 

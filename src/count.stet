@@ -1,5 +1,5 @@
 // The exact count of a motion.
-import ./bylaws { ApprovalRule, Base, Bylaws, Electorate, Measure }
+import ./bylaws { ApprovalRule, Base, Bylaws, Electorate, Measure, QuorumRule }
 import ./meeting { CastingVote, Motion }
 import ./tally { Poll, Tally, power_for, power_of, total_power }
 import ./threshold { Margin, Threshold, Weight }
@@ -22,6 +22,12 @@ pub data Requirement {
   electorate: Electorate,
 }
 
+// A quorum has no ties for the chair to break, and nor has a building's approval.
+pub fn Requirement.can_be_tied(self) -> Bool {
+  @purpose is :approval(_) and @building is none and @threshold.is_simple_majority()
+}
+
+// Every check has its motion's casting vote, which counts only if the check is tied.
 pub data Check { requirement: Requirement, tally: Tally, casting_vote: CastingVote? }
 
 pub fn Check.part(self) -> Weight {
@@ -44,9 +50,7 @@ pub fn Check.whole(self) -> Weight {
 }
 
 fn Check.is_tied(self) -> Bool {
-  @requirement.purpose is :approval(_)
-    and @requirement.building is none
-    and @requirement.threshold.is_simple_majority()
+  @requirement.can_be_tied()
     and @tally.yes == @tally.no
     and @tally.yes + @tally.no == @whole()
     and @whole() > 0
@@ -79,8 +83,8 @@ pub fn count_motion(bylaws: Bylaws, motion: Motion, votes: [UnitVote]) -> Count 
   claim every check in result.checks { is_tally_of(check, votes) }
   claim (result.outcome is :passed) == every check in result.checks { check.is_met() }
 
-  // Each approval across the whole association has the motion's casting vote, in case it's tied.
-  claim every check in result.checks { carries(check, motion.casting_vote) }
+  // Each check has the motion's casting vote, in case it's tied.
+  claim every check in result.checks { check.casting_vote == motion.casting_vote }
 
   // The chair's no defeats a tied motion, and so does casting none.
   claim if is_tied(bylaws, motion, votes) and result.outcome is :passed {
@@ -88,8 +92,53 @@ pub fn count_motion(bylaws: Bylaws, motion: Motion, votes: [UnitVote]) -> Count 
   }
 
   poll = Poll(votes)
-  checks = quorum_checks(bylaws, poll) + approval_checks(bylaws, motion, poll)
+  checks = list_requirements(bylaws, motion)
+    .map(requirement => check_of(requirement, poll, motion.casting_vote))
+  proof the_requirements_are_the_rules(bylaws, motion, votes)
   Count { outcome: outcome_after(checks.filter(check => not check.is_met())), checks }
+}
+
+fn check_of(take requirement: Requirement, poll: Poll, casting_vote: CastingVote?) -> Check {
+  claim result.is_met() == is_fulfilled(requirement, poll.votes, casting_vote)
+
+  Check { tally: poll.tally(requirement.measure, requirement.building), requirement, casting_vote }
+}
+
+fn list_requirements(bylaws: Bylaws, motion: Motion) -> List<Requirement> {
+  claim result == requirements(bylaws, motion)
+
+  bylaws.quorum.map(rule => for_quorum(rule, bylaws))
+    + motion.approvals.flat_map(rule => for_approval(rule, bylaws, motion.buildings))
+}
+
+fn for_quorum(rule: QuorumRule, bylaws: Bylaws) -> Requirement {
+  Requirement {
+    purpose: :quorum(bylaws.abstentions_count_for_quorum),
+    measure: rule.count,
+    threshold: rule.needs,
+    building: none,
+    electorate: bylaws.quorum_electorate(),
+  }
+}
+
+fn for_approval(rule: ApprovalRule, bylaws: Bylaws, buildings: [Text]) -> List<Requirement> {
+  claim result == rule_requirements(rule, bylaws.approval_electorate(), buildings)
+
+  overall = Requirement {
+    purpose: :approval(rule.of),
+    measure: rule.count,
+    threshold: rule.needs,
+    building: none,
+    electorate: bylaws.approval_electorate(),
+  }
+
+  if not rule.in_each_building { return [overall] }
+  buildings.map(building => Requirement { ..overall, building })
+}
+
+pub fn outcome_after(missed: [Check]) -> Outcome {
+  if missed.any(check => check.requirement.purpose is :quorum(_)) { return :no_quorum }
+  if missed.is_empty() { :passed } else { :failed }
 }
 
 // All that the report shows of a check is exact: what it has, whether that's enough, and the
@@ -159,94 +208,22 @@ pub proof fn the_chair_never_overrules_the_owners(
   }
 }
 
-pub fn outcome_after(missed: [Check]) -> Outcome {
-  if missed.any(check => check.requirement.purpose is :quorum(_)) { return :no_quorum }
-  if missed.is_empty() { :passed } else { :failed }
-}
-
-fn quorum_checks(bylaws: Bylaws, poll: Poll) -> List<Check> {
-  claim every check in result { check.requirement.purpose is :quorum(_) }
-  claim has_quorum(bylaws, poll.votes) == every check in result { check.is_met() }
-  claim result.map(check => check.requirement) == quorum_requirements(bylaws)
-  claim every check in result { is_tally_of(check, poll.votes) }
-
-  purpose = Purpose.quorum(bylaws.abstentions_count_for_quorum)
-  bylaws.quorum.map(
-    rule => check_of(
-      Requirement {
-        purpose,
-        measure: rule.count,
-        threshold: rule.needs,
-        building: none,
-        electorate: bylaws.quorum_electorate(),
-      },
-      poll,
-      casting_vote: none,
-    )
-  )
-}
-
-fn approval_checks(bylaws: Bylaws, motion: Motion, poll: Poll) -> List<Check> {
-  claim every check in result { check.requirement.purpose is :approval(_) }
-  claim is_approved(bylaws, motion, poll.votes) == every check in result { check.is_met() }
-  claim result.map(check => check.requirement) == approval_requirements(bylaws, motion)
-  claim every check in result { is_tally_of(check, poll.votes) }
-  claim every check in result { carries(check, motion.casting_vote) }
-
-  electorate = bylaws.approval_electorate()
-  motion.approvals.flat_map(
-    rule => rule_checks(rule, electorate, motion.buildings, poll, motion.casting_vote)
-  )
-}
-
-fn rule_checks(
-  rule: ApprovalRule,
-  electorate: Electorate,
-  buildings: [Text],
-  poll: Poll,
-  casting_vote: CastingVote?,
-) -> List<Check> {
-  claim every check in result { check.requirement.purpose is :approval(_) }
-  claim is_satisfied(rule, electorate, buildings, poll.votes, casting_vote)
-    == every check in result { check.is_met() }
-  claim result.map(check => check.requirement) == rule_requirements(rule, electorate, buildings)
-  claim every check in result { is_tally_of(check, poll.votes) }
-  claim every check in result { carries(check, casting_vote) }
-
-  if not rule.in_each_building {
-    return [approval_check(rule, electorate, none, poll, casting_vote)]
+proof fn the_requirements_are_the_rules(bylaws: Bylaws, motion: Motion, votes: [UnitVote]) {
+  claim has_quorum(bylaws, votes) == every requirement in requirements(bylaws, motion) {
+    if requirement.purpose is :quorum(_) { is_fulfilled(requirement, votes, motion.casting_vote) }
   }
 
-  buildings.map(building => approval_check(rule, electorate, building, poll, none))
-}
+  claim is_approved(bylaws, motion, votes) == every requirement in requirements(bylaws, motion) {
+    if requirement.purpose is :approval(_) { is_fulfilled(requirement, votes, motion.casting_vote) }
+  }
 
-fn approval_check(
-  rule: ApprovalRule,
-  electorate: Electorate,
-  building: Text?,
-  poll: Poll,
-  casting_vote: CastingVote?,
-) -> Check {
-  claim result.requirement.purpose is :approval(_)
-  claim result.is_met()
-    == (approves(rule, electorate, poll.votes, building)
-      or (building is none and ends_level(rule, electorate, poll.votes) and casting_vote == :yes))
-
-  check_of(
-    Requirement {
-      purpose: :approval(rule.of),
-      measure: rule.count,
-      threshold: rule.needs,
-      building,
-      electorate,
-    },
-    poll,
-    casting_vote,
-  )
-}
-
-fn check_of(take requirement: Requirement, poll: Poll, casting_vote: CastingVote?) -> Check {
-  Check { tally: poll.tally(requirement.measure, requirement.building), requirement, casting_vote }
+  spec electorate = bylaws.approval_electorate()
+  prove every rule in motion.approvals {
+    is_satisfied(rule, electorate, motion.buildings, votes, motion.casting_vote)
+      == every requirement in rule_requirements(rule, electorate, motion.buildings) {
+        is_fulfilled(requirement, votes, motion.casting_vote)
+      }
+  }
 }
 
 // The rest says what the bylaws mean, for the claims. It uses none of the code above.
@@ -391,10 +368,13 @@ spec fn is_tally_of(check: Check, votes: [UnitVote]) -> Bool {
     and check.tally.total.units == total_power(votes, measure, building)
 }
 
-spec fn carries(check: Check, casting_vote: CastingVote?) -> Bool {
-  if check.requirement.purpose is :approval(_) and check.requirement.building is none {
-    check.casting_vote == casting_vote
-  }
+spec fn is_fulfilled(
+  requirement: Requirement,
+  votes: [UnitVote],
+  casting_vote: CastingVote?,
+) -> Bool {
+  reaches(requirement.threshold, part_of(requirement, votes), whole_of(requirement, votes))
+    or (is_a_tie(requirement, votes) and casting_vote == :yes)
 }
 
 spec fn is_a_tie(requirement: Requirement, votes: [UnitVote]) -> Bool {
