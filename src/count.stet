@@ -87,7 +87,7 @@ pub fn count_motion(bylaws: Bylaws, motion: Motion, votes: [UnitVote]) -> Count 
   claim every check in result.checks { check.casting_vote == motion.casting_vote }
 
   // The chair's no defeats a tied motion, and so does casting none.
-  claim if is_tied(bylaws, motion, votes) and result.outcome is :passed {
+  claim if is_motion_tied(bylaws, motion, votes) and result.outcome is :passed {
     motion.casting_vote == :yes
   }
 
@@ -99,7 +99,7 @@ pub fn count_motion(bylaws: Bylaws, motion: Motion, votes: [UnitVote]) -> Count 
 }
 
 fn check_of(take requirement: Requirement, poll: Poll, casting_vote: CastingVote?) -> Check {
-  claim result.is_met() == is_fulfilled(requirement, poll.votes, casting_vote)
+  claim result.is_met() == is_requirement_met(requirement, poll.votes, casting_vote)
 
   Check { tally: poll.tally(requirement.measure, requirement.building), requirement, casting_vote }
 }
@@ -147,10 +147,13 @@ pub proof fn a_check_is_exact(check: Check, votes: [UnitVote]) {
   require is_tally_of(check, votes)
 
   spec needs = check.requirement.threshold
-  spec (part, whole) = (part_of(check.requirement, votes), whole_of(check.requirement, votes))
+  spec (part, whole) = (
+    part_for_requirement(check.requirement, votes),
+    whole_for_requirement(check.requirement, votes),
+  )
   claim check.part().units == part and check.whole().units == whole
   claim check.deciding_vote()
-    == if is_a_tie(check.requirement, votes) { check.casting_vote } else { none }
+    == if is_requirement_tied(check.requirement, votes) { check.casting_vote } else { none }
   claim check.is_met() == (reaches(needs, part, whole) or check.deciding_vote() == :yes)
   claim check.margin().excess == part * needs.denominator - whole * needs.numerator
   claim check.margin().denominator == needs.denominator
@@ -173,7 +176,7 @@ pub proof fn the_casting_vote_decides_only_a_tie(
   motion: Motion,
   votes: [UnitVote],
 ) {
-  require not is_tied(bylaws, motion, votes)
+  require not is_motion_tied(bylaws, motion, votes)
 
   claim count_motion(bylaws, motion, votes).outcome
     == count_motion(bylaws, Motion { ..motion, casting_vote: none }, votes).outcome
@@ -210,23 +213,28 @@ pub proof fn the_chair_never_overrules_the_owners(
 
 proof fn the_requirements_are_the_rules(bylaws: Bylaws, motion: Motion, votes: [UnitVote]) {
   claim has_quorum(bylaws, votes) == every requirement in requirements(bylaws, motion) {
-    if requirement.purpose is :quorum(_) { is_fulfilled(requirement, votes, motion.casting_vote) }
+    if requirement.purpose is :quorum(_) {
+      is_requirement_met(requirement, votes, motion.casting_vote)
+    }
   }
 
   claim is_approved(bylaws, motion, votes) == every requirement in requirements(bylaws, motion) {
-    if requirement.purpose is :approval(_) { is_fulfilled(requirement, votes, motion.casting_vote) }
+    if requirement.purpose is :approval(_) {
+      is_requirement_met(requirement, votes, motion.casting_vote)
+    }
   }
 
   spec electorate = bylaws.approval_electorate()
   prove every rule in motion.approvals {
-    is_satisfied(rule, electorate, motion.buildings, votes, motion.casting_vote)
+    is_rule_met(rule, electorate, motion.buildings, votes, motion.casting_vote)
       == every requirement in rule_requirements(rule, electorate, motion.buildings) {
-        is_fulfilled(requirement, votes, motion.casting_vote)
+        is_requirement_met(requirement, votes, motion.casting_vote)
       }
   }
 }
 
 // The rest says what the bylaws mean, for the claims. It uses none of the code above.
+// These go by the bylaws' own rules, and say which motions pass.
 
 pub spec fn has_quorum(bylaws: Bylaws, votes: [UnitVote]) -> Bool {
   every rule in bylaws.quorum {
@@ -239,11 +247,11 @@ pub spec fn has_quorum(bylaws: Bylaws, votes: [UnitVote]) -> Bool {
 
 pub spec fn is_approved(bylaws: Bylaws, motion: Motion, votes: [UnitVote]) -> Bool {
   every rule in motion.approvals {
-    is_satisfied(rule, bylaws.approval_electorate(), motion.buildings, votes, motion.casting_vote)
+    is_rule_met(rule, bylaws.approval_electorate(), motion.buildings, votes, motion.casting_vote)
   }
 }
 
-spec fn is_satisfied(
+spec fn is_rule_met(
   rule: ApprovalRule,
   electorate: Electorate,
   buildings: [Text],
@@ -251,44 +259,34 @@ spec fn is_satisfied(
   casting_vote: CastingVote?,
 ) -> Bool {
   if rule.in_each_building {
-    return every building in buildings { approves(rule, electorate, votes, building) }
+    return every building in buildings { is_rule_reached(rule, electorate, votes, building) }
   }
 
-  if ends_level(rule, electorate, votes) { return casting_vote == :yes }
-  approves(rule, electorate, votes, none)
+  if is_rule_tied(rule, electorate, votes) { return casting_vote == :yes }
+  is_rule_reached(rule, electorate, votes, none)
 }
 
-spec fn approves(
+spec fn is_rule_reached(
   rule: ApprovalRule,
   electorate: Electorate,
   votes: [UnitVote],
   building: Text?,
 ) -> Bool {
   yes = power_for(:yes, votes, rule.count, building)
-  reaches(rule.needs, yes, measured_against(rule, electorate, votes, building))
+  reaches(rule.needs, yes, whole_for_rule(rule, electorate, votes, building))
 }
 
-spec fn is_tied(bylaws: Bylaws, motion: Motion, votes: [UnitVote]) -> Bool {
+spec fn is_motion_tied(bylaws: Bylaws, motion: Motion, votes: [UnitVote]) -> Bool {
   any rule in motion.approvals {
-    not rule.in_each_building and ends_level(rule, bylaws.approval_electorate(), votes)
+    not rule.in_each_building and is_rule_tied(rule, bylaws.approval_electorate(), votes)
   }
 }
 
-spec fn ends_level(rule: ApprovalRule, electorate: Electorate, votes: [UnitVote]) -> Bool {
-  splits_evenly(rule.needs, measured_against(rule, electorate, votes, none), votes, rule.count)
+spec fn is_rule_tied(rule: ApprovalRule, electorate: Electorate, votes: [UnitVote]) -> Bool {
+  is_tied_at_half_of(whole_for_rule(rule, electorate, votes, none), rule.needs, votes, rule.count)
 }
 
-// It takes more than one half, and the whole association's yes and no each have exactly half of a
-// total that isn't 0.
-spec fn splits_evenly(needs: Threshold, whole: Int, votes: [UnitVote], measure: Measure) -> Bool {
-  needs.comparison is :more_than
-    and 2 * needs.numerator == needs.denominator
-    and 2 * power_for(:yes, votes, measure, none) == whole
-    and 2 * power_for(:no, votes, measure, none) == whole
-    and whole > 0
-}
-
-spec fn measured_against(
+spec fn whole_for_rule(
   rule: ApprovalRule,
   electorate: Electorate,
   votes: [UnitVote],
@@ -302,24 +300,7 @@ spec fn measured_against(
   }
 }
 
-spec fn roll_power(
-  electorate: Electorate,
-  votes: [UnitVote],
-  measure: Measure,
-  building: Text?,
-) -> Int {
-  total = total_power(votes, measure, building)
-  if electorate is :all_units {
-    total
-  } else {
-    total - power_of(:suspended, votes, measure, building)
-  }
-}
-
-spec fn reaches(needs: Threshold, part: Int, whole: Int) -> Bool {
-  (have, need) = (part * needs.denominator, whole * needs.numerator)
-  part > 0 and (have > need or (have == need and needs.comparison is :at_least))
-}
+// These say it again for one Requirement at a time, as the report shows them.
 
 // The thresholds that a motion has to meet, in the order of the bylaws.
 spec fn requirements(bylaws: Bylaws, motion: Motion) -> [Requirement] {
@@ -368,24 +349,27 @@ spec fn is_tally_of(check: Check, votes: [UnitVote]) -> Bool {
     and check.tally.total.units == total_power(votes, measure, building)
 }
 
-spec fn is_fulfilled(
+spec fn is_requirement_met(
   requirement: Requirement,
   votes: [UnitVote],
   casting_vote: CastingVote?,
 ) -> Bool {
-  reaches(requirement.threshold, part_of(requirement, votes), whole_of(requirement, votes))
-    or (is_a_tie(requirement, votes) and casting_vote == :yes)
+  reaches(
+    requirement.threshold,
+    part_for_requirement(requirement, votes),
+    whole_for_requirement(requirement, votes),
+  ) or (is_requirement_tied(requirement, votes) and casting_vote == :yes)
 }
 
-spec fn is_a_tie(requirement: Requirement, votes: [UnitVote]) -> Bool {
+spec fn is_requirement_tied(requirement: Requirement, votes: [UnitVote]) -> Bool {
   Requirement { purpose, measure, threshold, building, .. } = requirement
   purpose is :approval(_)
     and building is none
-    and splits_evenly(threshold, whole_of(requirement, votes), votes, measure)
+    and is_tied_at_half_of(whole_for_requirement(requirement, votes), threshold, votes, measure)
 }
 
 // The voting power that counts toward a threshold.
-spec fn part_of(requirement: Requirement, votes: [UnitVote]) -> Int {
+spec fn part_for_requirement(requirement: Requirement, votes: [UnitVote]) -> Int {
   Requirement { purpose, measure, building, .. } = requirement
   power_for(:yes, votes, measure, building)
     + (if purpose is :quorum(_) { power_for(:no, votes, measure, building) } else { 0 })
@@ -393,7 +377,7 @@ spec fn part_of(requirement: Requirement, votes: [UnitVote]) -> Int {
 }
 
 // The voting power that it's measured against.
-spec fn whole_of(requirement: Requirement, votes: [UnitVote]) -> Int {
+spec fn whole_for_requirement(requirement: Requirement, votes: [UnitVote]) -> Int {
   Requirement { purpose, measure, building, electorate, .. } = requirement
   if purpose is :quorum(_) | :approval(:roll) {
     return roll_power(electorate, votes, measure, building)
@@ -406,4 +390,40 @@ spec fn whole_of(requirement: Requirement, votes: [UnitVote]) -> Int {
     } else {
       0
     })
+}
+
+// Both ways of saying it share these.
+
+// The threshold is more than one half, and the whole association's yes and no each have exactly
+// half of a total that isn't 0.
+spec fn is_tied_at_half_of(
+  whole: Int,
+  needs: Threshold,
+  votes: [UnitVote],
+  measure: Measure,
+) -> Bool {
+  needs.comparison is :more_than
+    and 2 * needs.numerator == needs.denominator
+    and 2 * power_for(:yes, votes, measure, none) == whole
+    and 2 * power_for(:no, votes, measure, none) == whole
+    and whole > 0
+}
+
+spec fn roll_power(
+  electorate: Electorate,
+  votes: [UnitVote],
+  measure: Measure,
+  building: Text?,
+) -> Int {
+  total = total_power(votes, measure, building)
+  if electorate is :all_units {
+    total
+  } else {
+    total - power_of(:suspended, votes, measure, building)
+  }
+}
+
+spec fn reaches(needs: Threshold, part: Int, whole: Int) -> Bool {
+  (have, need) = (part * needs.denominator, whole * needs.numerator)
+  part > 0 and (have > need or (have == need and needs.comparison is :at_least))
 }
