@@ -165,4 +165,4 @@ The program stops with no report if either of these is false.
 - Which ballots are listed as set aside, and the reason given for each.
 - Which stranger's ballot, or which disagreement between the roll and the bylaws, an error names.
 
-test/model.py tests these together. It compares both counts' outcomes and figures, what each motion turns on, the suspended units, the ballots set aside and those that stop the count with an independent model, on small random meetings. test/large.py does the same on 20,000 units, test/arrears.py on up to 5,000 units with a ledger, and test/ties.py on small, close meetings with casting votes. test/growth.py checks that the time grows in step with the numbers of buildings, motions, proxies and charges.
+test/small.py tests these together. It compares both counts' outcomes and figures, what each motion turns on, the suspended units, the ballots set aside and those that stop the count with an independent model, on small random meetings. test/large.py does the same on 20,000 units, test/arrears.py on up to 5,000 units with a ledger, and test/ties.py on small, close meetings with casting votes. test/growth.py checks that the time grows in step with the numbers of buildings, motions, proxies and charges.

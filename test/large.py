@@ -1,6 +1,6 @@
 #!/usr/bin/env python3
 """Checks the built program against the model, with more units than any real association has."""
 
-from model import compare_meetings
+from compare import compare_with_model
 
-compare_meetings([20_000], has_arrears=False)
+compare_with_model([20_000], has_arrears=False)

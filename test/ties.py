@@ -1,6 +1,7 @@
 #!/usr/bin/env python3
 """Checks the built program against the model, on close meetings whose chair has a casting vote."""
 
-from model import check_meetings
+from compare import assert_variety, compare_with_model
 
-check_meetings([2, 4, 4, 5, 6] * 60, has_arrears=True, has_chair=True)
+seen = compare_with_model([2, 4, 4, 5, 6] * 60, has_arrears=True, has_chair=True)
+assert_variety(seen, has_arrears=True, has_chair=True)
