@@ -4,18 +4,25 @@ import random
 import unicodedata
 from collections import Counter
 
-from draw import draw_arrears, draw_bylaws, draw_motions, draw_records, in_rows, make_close
-from draw import padded, retyped
-from meetings import run
-from model import CASTING, MISTAKES, REASONS, SUSPENDED, contesting, model, suspended_table
+import model
+from draw import as_typed, draw_meeting, in_rows
+from meetings import run_program, write_files
+from model import CASTING, MISTAKES, REASONS, SUSPENDED
 from reports import read_report, read_suspended
 
 
-def check_stop(result, line, unit, voter, roll):
+def count(rng, meeting):
+    write_files(as_typed(rng, meeting))
+    return run_program()
+
+
+def assert_stopped_at(at, meeting, result):
+    """The error has to name the ballot at this position."""
+    ballot, line = meeting.ballots[at], 1 + len(in_rows(meeting.ballots[: at + 1]))
     expected = (
-        f"condo-votes: ./ballots.csv: line {line}: {voter} neither owns unit {unit} nor has a proxy"
-        " for it, and a stand-in's ballot would count instead"
-        f" (its owners: {'; '.join(roll[unit][3])})\n"
+        f"condo-votes: ./ballots.csv: line {line}: {ballot.voter} neither owns unit {ballot.unit}"
+        " nor has a proxy for it, and a stand-in's ballot would count instead"
+        f" (its owners: {'; '.join(meeting.roll[ballot.unit].owners)})\n"
     )
     found = unicodedata.normalize("NFC", result.stderr.lower())
     assert (result.returncode, result.stdout, found) == (1, "", expected.lower()), (expected, found)
@@ -40,31 +47,21 @@ def compare_with_model(sizes, has_arrears, has_chair=False):
     seen = Counter()
     for seed, size in enumerate(sizes):
         rng = random.Random(seed)
-        bylaws = draw_bylaws(rng.choice)
-        roll, proxies, ballots = draw_records(rng, size, bylaws["kinds"])
-        motions = draw_motions(rng, roll, bylaws)
-        ledger = []
-        if has_arrears:
-            bylaws["arrears"], ledger = draw_arrears(rng, roll, bylaws["kinds"])
-        if has_chair:
-            make_close(rng, bylaws, roll, ballots, motions)
-        if stops := contesting(roll, proxies, ballots, ledger, bylaws, motions):
-            result = run(*padded(rng, *retyped(rng, roll, proxies, ballots), ledger, bylaws, motions))
-            line = 1 + len(in_rows(ballots[: min(stops) + 1]))
-            check_stop(result, line, *stops[min(stops)], roll)
+        meeting = draw_meeting(rng, size, has_arrears, has_chair)
+        if stops := model.contesting(meeting):
+            assert_stopped_at(min(stops), meeting, count(rng, meeting))
             seen["stopped"] += 1
 
         # Once the tellers strike out just those ballots, there has to be a report.
-        kept = [ballot for at, ballot in enumerate(ballots) if at not in stops]
-        records = roll, proxies, kept
-        result = run(*padded(rng, *retyped(rng, *records), ledger, bylaws, motions))
-        printed = read_report(result)
-        for expected, found in zip(model(*records, ledger, bylaws, motions), printed, strict=True):
+        kept = [ballot for at, ballot in enumerate(meeting.ballots) if at not in stops]
+        meeting = meeting._replace(ballots=kept)
+        result = count(rng, meeting)
+        for expected, found in zip(model.findings(meeting), read_report(result), strict=True):
             for part, value in expected.items():
                 where = f"seed {seed}, motion {expected['id']}, {part}"
                 assert found[part] == value, f"{where}: expected {value}, but found {found[part]}"
             seen.update(features(found))
-        assert read_suspended(result) == suspended_table(roll, ledger, bylaws), f"seed {seed}"
+        assert read_suspended(result) == model.suspended_table(meeting), f"seed {seed}"
     return seen
 
 

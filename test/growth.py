@@ -2,10 +2,10 @@
 """Checks that the built program's time grows in step with the size of a meeting."""
 
 import json
-import os
-import subprocess
 import time
 from pathlib import Path
+
+from meetings import Ballot, Charge, Meeting, Proxy, Unit, run_program, write_files
 
 BYLAWS = Path(__file__).resolve().parent.parent / "sample" / "bylaws.json"
 ARREARS = {"days_late": 60, "more_than": "500", "reduce_quorum": True, "reduce_approval": True}
@@ -22,40 +22,38 @@ SHAPES = {
 }
 
 
-def write_csv(name, header, rows):
-    Path(name).write_text("\n".join([header, *rows]))
-
-
-def write_meeting(units, buildings=1, named=0, motions=1, proxies=0, charges=0):
+def meeting_of(units, buildings=1, named=0, motions=1, proxies=0, charges=0):
     """Every motion needs each building's approval, and every owner votes for it."""
     agenda = [{"id": str(m), "title": "T", "kind": "alteration"} for m in range(motions)]
     if named:
         agenda[0]["buildings"] = [f"B{b}" for b in range(named)]
-    roll = [f"{u},B{u % buildings},1.25,Owner {u}" for u in range(units)]
-    ballots = [f"{m},{u},Owner {u},yes" for m in range(motions) for u in range(units)]
-    ballots += [f"0,{p % units},Holder {p},no" for p in range(proxies)]
-    on_file = [f"{p % units},Holder {p},Owner {p % units},2027-03-01," for p in range(proxies)]
     ownership = {"buildings": [f"B{b}" for b in range(buildings)], "total_shares": str(1.25 * units)}
     bylaws = json.loads(BYLAWS.read_text()) | ownership
-
-    Path("arrears.csv").unlink(missing_ok=True)
-    if charges:  # Every other unit is suspended.
+    if charges:
         bylaws["arrears"] = ARREARS
-        ledger = [f"{2 * c % units},250,2027-01-01," for c in range(charges)]
-        write_csv("arrears.csv", "unit,amount,due,paid", ledger)
 
-    Path("bylaws.json").write_text(json.dumps(bylaws))
-    Path("agenda.json").write_text(json.dumps({"date": "2027-03-31", "motions": agenda}))
-    write_csv("roll.csv", "unit,building,share,owners", roll)
-    write_csv("ballots.csv", "motion,unit,voter,choice", ballots)
-    write_csv("proxies.csv", "unit,holder,signed_by,signed,revoked", on_file)
+    by_owners = [Ballot(m, u, f"Owner {u}", "yes") for m in range(motions) for u in range(units)]
+    by_holders = [Ballot(0, p % units, f"Holder {p}", "no") for p in range(proxies)]
+    return Meeting(
+        bylaws=bylaws,
+        motions=agenda,
+        roll=[Unit(u, f"B{u % buildings}", "1.25", f"Owner {u}") for u in range(units)],
+        proxies=[
+            Proxy(p % units, f"Holder {p}", f"Owner {p % units}", "2027-03-01", None)
+            for p in range(proxies)
+        ],
+        ballots=by_owners + by_holders,
+        # Every other unit is suspended.
+        ledger=[Charge(2 * c % units, "250", "2027-01-01", None) for c in range(charges)],
+    )
 
 
 def seconds_for(shape):
-    write_meeting(**shape)
+    write_files(meeting_of(**shape))
     start = time.monotonic()
-    report = subprocess.check_output([os.environ["PROGRAM"], "roll.csv", "bylaws.json", "."])
-    assert b"Motion 0, T (alteration): passes" in report
+    result = run_program()
+    assert result.returncode == 0, result.stderr
+    assert "Motion 0, T (alteration): passes" in result.stdout
     return time.monotonic() - start
 
 

@@ -36,21 +36,23 @@ REASONS = {
 Check = namedtuple("Check", "rule building is_quorum")
 
 
-def suspended_units(ledger, bylaws, kind=None):
+def suspended_units(meeting, kind=None):
     """Their overdue sums by unit, on a motion of one kind or else at the meeting as a whole."""
-    rule = bylaws.get("arrears")
+    rule = meeting.bylaws.get("arrears")
     if not rule or kind in rule.get("exempt_kinds", []):
         return {}
     overdue = Counter()
-    for unit, amount, due, paid in ledger:
-        if due + timedelta(days=rule["days_late"]) <= TODAY and not (paid and paid <= TODAY):
-            overdue[unit] += Decimal(amount)
+    for charge in meeting.ledger:
+        is_late = charge.due + timedelta(days=rule["days_late"]) <= TODAY
+        if is_late and not (charge.paid and charge.paid <= TODAY):
+            overdue[charge.unit] += Decimal(charge.amount)
     return {unit: owed for unit, owed in overdue.items() if owed > Decimal(rule["more_than"])}
 
 
-def suspended_table(roll, ledger, bylaws):
-    owed = suspended_units(ledger, bylaws)
-    return [[f"Unit {id}", share, f"{owed[id]:.2f}"] for id, _, share, _ in roll if id in owed]
+def suspended_table(meeting):
+    owed = suspended_units(meeting)
+    listed = [row for row in meeting.roll if row.unit in owed]
+    return [[f"Unit {row.unit}", row.share, f"{owed[row.unit]:.2f}"] for row in listed]
 
 
 def is_reduced(check, bylaws):
@@ -61,52 +63,56 @@ def is_reduced(check, bylaws):
 def share_revocations(proxies):
     """Rows with the same unit, holder and signing date get the earliest that any of them gives."""
     given = defaultdict(list)
-    for unit, holder, _, signed, revoked in proxies:
-        if revoked:
-            given[unit, holder, signed].append(revoked)
+    for row in proxies:
+        if row.revoked:
+            given[row.unit, row.holder, row.signed].append(row.revoked)
     return [
-        (unit, holder, signers, signed, min(given[unit, holder, signed], default=None))
-        for unit, holder, signers, signed, _ in proxies
+        row._replace(revoked=min(given[row.unit, row.holder, row.signed], default=None))
+        for row in proxies
     ]
 
 
-def stand_ins(roll, proxies, rules):
+def stand_ins(meeting):
+    rules = meeting.bylaws["proxies"]
     latest = {}
-    for line, (unit, holder, signers, signed, revoked) in enumerate(share_revocations(proxies)):
+    for line, proxy in enumerate(share_revocations(meeting.proxies)):
         enough = any if rules["signed_by"] == "any_owner" else all
-        if enough(owner in signers for owner in roll[unit][3]) and signed <= TODAY:
-            latest[unit] = max(latest.get(unit, ()), (signed, line, unit, holder, revoked))
+        owners = meeting.roll[proxy.unit].owners
+        if enough(owner in proxy.signed_by for owner in owners) and proxy.signed <= TODAY:
+            latest[proxy.unit] = max(latest.get(proxy.unit, ()), (proxy.signed, line, proxy))
 
-    all_owners = {owner for *_, owners in roll for owner in owners}
+    all_owners = {owner for row in meeting.roll for owner in row.owners}
     held = defaultdict(list)
-    for signed, _, unit, holder, revoked in sorted(latest.values()):
-        is_fresh = (TODAY - signed).days <= rules.get("valid_days", math.inf)
-        if is_fresh and (revoked is None or revoked > TODAY):
-            if rules["held_by"] == "anyone" or holder in all_owners:
-                held[holder].append(unit)
+    for _, _, proxy in sorted(latest.values()):
+        is_fresh = (TODAY - proxy.signed).days <= rules.get("valid_days", math.inf)
+        if is_fresh and (proxy.revoked is None or proxy.revoked > TODAY):
+            if rules["held_by"] == "anyone" or proxy.holder in all_owners:
+                held[proxy.holder].append(proxy.unit)
     limit = rules.get("max_per_holder")
     return {unit: holder for holder in held for unit in held[holder][:limit]}
 
 
-def defects(roll, proxies, rules):
+def defects(meeting):
     """What's wrong with each holder's last proxy for a unit, supposing that it wasn't accepted."""
+    rules = meeting.bylaws["proxies"]
     enough = any if rules["signed_by"] == "any_owner" else all
-    all_owners = {owner for *_, owners in roll for owner in owners}
+    all_owners = {owner for row in meeting.roll for owner in row.owners}
     found, taken = {}, set()
-    by_date = sorted(share_revocations(proxies), key=lambda row: row[3])
-    for unit, holder, signers, signed, revoked in reversed(by_date):
+    by_date = sorted(share_revocations(meeting.proxies), key=lambda proxy: proxy.signed)
+    for proxy in reversed(by_date):
+        owners = meeting.roll[proxy.unit].owners
         faults = {
-            "unsigned": not enough(owner in signers for owner in roll[unit][3]),
-            "postdated": signed > TODAY,
-            "replaced": unit in taken,
-            "revoked": revoked is not None and revoked <= TODAY,
-            "expired": (TODAY - signed).days > rules.get("valid_days", math.inf),
-            "outsider": rules["held_by"] == "owners" and holder not in all_owners,
+            "unsigned": not enough(owner in proxy.signed_by for owner in owners),
+            "postdated": proxy.signed > TODAY,
+            "replaced": proxy.unit in taken,
+            "revoked": proxy.revoked is not None and proxy.revoked <= TODAY,
+            "expired": (TODAY - proxy.signed).days > rules.get("valid_days", math.inf),
+            "outsider": rules["held_by"] == "owners" and proxy.holder not in all_owners,
             "over limit": True,
         }
-        found.setdefault((unit, holder), next(name for name in faults if faults[name]))
+        found.setdefault((proxy.unit, proxy.holder), next(name for name in faults if faults[name]))
         if not (faults["unsigned"] or faults["postdated"]):
-            taken.add(unit)
+            taken.add(proxy.unit)
     return found
 
 
@@ -125,12 +131,12 @@ def read_fraction(text):
     return Fraction(text[:-1]) / 100 if text.endswith("%") else Fraction(text)
 
 
-def checks_of(roll, bylaws, motion):
-    buildings = list(dict.fromkeys(building for _, building, _, _ in roll))
+def checks_of(meeting, motion):
+    buildings = list(dict.fromkeys(row.building for row in meeting.roll))
     affected = [each for each in buildings if each in motion.get("buildings", buildings)]
-    return [Check(rule, None, True) for rule in bylaws["quorum"]] + [
+    return [Check(rule, None, True) for rule in meeting.bylaws["quorum"]] + [
         Check(rule, building, False)
-        for rule in bylaws["kinds"][motion["kind"]]
+        for rule in meeting.bylaws["kinds"][motion["kind"]]
         for building in (affected if rule.get("in_each_building") else [None])
     ]
 
@@ -149,9 +155,9 @@ def counted(owners, holder, on_file, choices, joint_rule, mistakes):
 def tally(roll, votes):
     """Maps (building or None, measure, choice, "absent", "suspended" or "all") to the voting power."""
     alike = Counter(
-        (building, share, choice)
-        for unit, building, share, _ in roll
-        for choice in (votes[unit] or ["absent"]) + ["all"]
+        (row.building, row.share, choice)
+        for row in roll
+        for choice in (votes[row.unit] or ["absent"]) + ["all"]
     )
     power = Counter()
     for (building, share, choice), units in alike.items():
@@ -230,40 +236,40 @@ def check_row(check, exact, older, bylaws, suspended):
     return label, needs, has, verdict, (older.is_met, older.reached)
 
 
-def model(roll, proxies, ballots, ledger, bylaws, motions):
-    holders = stand_ins(roll, proxies, bylaws["proxies"])
-    refused = defects(roll, proxies, bylaws["proxies"])
+def findings(meeting):
+    """What the report should say of each motion."""
+    bylaws, holders, refused = meeting.bylaws, stand_ins(meeting), defects(meeting)
     on_file, choices = defaultdict(set), defaultdict(dict)
-    for unit, holder, *_ in proxies:
-        on_file[unit].add(holder)
-    for motion, unit, voter, choice in ballots:
-        choices[motion, unit][voter] = choice
+    for proxy in meeting.proxies:
+        on_file[proxy.unit].add(proxy.holder)
+    for ballot in meeting.ballots:
+        choices[ballot.motion, ballot.unit][ballot.voter] = ballot.choice
+
+    def counted_for(row, motion, mistakes):
+        holder, cast = holders.get(row.unit), choices[motion, row.unit]
+        return counted(row.owners, holder, on_file[row.unit], cast, bylaws["joint_owners"], mistakes)
 
     def power_with(motion, suspended, mistakes):
-        rule = bylaws["joint_owners"]
-        votes = [
-            counted(owners, holders.get(unit), on_file[unit], choices[motion, unit], rule, mistakes)
-            for unit, _, _, owners in roll
-        ]
+        votes = [counted_for(row, motion, mistakes) for row in meeting.roll]
         if SUSPENDED not in mistakes:
             for unit in suspended:
                 votes[unit] = ["suspended"]
-        return tally(roll, votes)
+        return tally(meeting.roll, votes)
 
-    def objection(motion, unit, voter, choice, suspended):
-        if unit in suspended:
+    def objection(ballot, suspended):
+        if ballot.unit in suspended:
             return "suspended"
-        owners, cast = roll[unit][3], choices[motion, unit]
-        if voter in owners:
+        owners, cast = meeting.roll[ballot.unit].owners, choices[ballot.motion, ballot.unit]
+        if ballot.voter in owners:
             vote = unit_vote(owners, None, cast, bylaws["joint_owners"])
-            return None if choice == vote else vote
-        if voter == holders.get(unit):
+            return None if ballot.choice == vote else vote
+        if ballot.voter == holders.get(ballot.unit):
             return "overridden" if any(owner in cast for owner in owners) else None
-        return refused.get((unit, voter), "stranger")
+        return refused.get((ballot.unit, ballot.voter), "stranger")
 
-    for motion in motions:
-        checks = checks_of(roll, bylaws, motion)
-        suspended = suspended_units(ledger, bylaws, motion["kind"])
+    for motion in meeting.motions:
+        checks = checks_of(meeting, motion)
+        suspended = suspended_units(meeting, motion["kind"])
         on_votes = {PROXY, JOINT, SUSPENDED}
         powers = {mix: power_with(motion["id"], suspended, mix) for mix in MIXES if mix <= on_votes}
         readings = {
@@ -283,26 +289,30 @@ def model(roll, proxies, ballots, ledger, bylaws, motions):
                 for row in zip(checks, readings[exact], readings[MISTAKES])
             ],
             "set aside": [
-                [f"Unit {unit}", voter.lower(), choice, REASONS[why]]
-                for on, unit, voter, choice in ballots
-                if on == motion["id"] and (why := objection(on, unit, voter, choice, suspended))
+                [f"Unit {ballot.unit}", ballot.voter.lower(), ballot.choice, REASONS[why]]
+                for ballot in meeting.ballots
+                if ballot.motion == motion["id"] and (why := objection(ballot, suspended))
             ],
         }
 
 
-def contesting(roll, proxies, ballots, ledger, bylaws, motions):
-    """The strangers' ballots that stop the count, by position."""
-    holders = stand_ins(roll, proxies, bylaws["proxies"])
-    on_file = {(unit, holder) for unit, holder, *_ in proxies}
-    cast = {(motion, unit, voter) for motion, unit, voter, _ in ballots}
-    suspended = {each["id"]: suspended_units(ledger, bylaws, each["kind"]) for each in motions}
+def contesting(meeting):
+    """The positions of the strangers' ballots that stop the count."""
+    holders = stand_ins(meeting)
+    on_file = {(proxy.unit, proxy.holder) for proxy in meeting.proxies}
+    cast = {(ballot.motion, ballot.unit, ballot.voter) for ballot in meeting.ballots}
+    suspended = {each["id"]: suspended_units(meeting, each["kind"]) for each in meeting.motions}
+
+    def has_voted(person, ballot):
+        return (ballot.motion, ballot.unit, person) in cast
+
     return {
-        at: (unit, voter)
-        for at, (motion, unit, voter, _) in enumerate(ballots)
-        if (motion, unit, holders.get(unit)) in cast
-        and not any((motion, unit, owner) in cast for owner in roll[unit][3])
-        and (unit, voter) not in on_file
-        and unit not in suspended[motion]
+        at
+        for at, ballot in enumerate(meeting.ballots)
+        if has_voted(holders.get(ballot.unit), ballot)
+        and not any(has_voted(owner, ballot) for owner in meeting.roll[ballot.unit].owners)
+        and (ballot.unit, ballot.voter) not in on_file
+        and ballot.unit not in suspended[ballot.motion]
     }
 
 
