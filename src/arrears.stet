@@ -2,7 +2,7 @@
 import csv
 import time { Date }
 import ./bylaws { ArrearsRule }
-import ./input { BadLine }
+import ./csv_rows { BadLine }
 import ./roll { Roll, find_unit }
 
 pub type Money = Decimal(2)
@@ -68,7 +68,7 @@ ChargeRow is csv.Csv
 
 pub fn read_ledger(text: Str, roll: Roll) -> List<Charge> {
   var ledger = List<Charge>()
-  input.each_row<ChargeRow>(text, (row, line) => {
+  csv_rows.each_row<ChargeRow>(text, (row, line) => {
     unit = find_unit(row.unit, roll, line)
     if read_amount(row.amount) is some(amount) and amount > 0 {
       ledger.push(Charge { unit, amount, due: row.due, paid: row.paid })

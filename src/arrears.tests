@@ -1,5 +1,5 @@
 import ./fixtures { arrears_rule }
-import ./input { People }
+import ./names { People }
 
 fn two_units() -> Roll {
   var people = People()

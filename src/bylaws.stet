@@ -1,7 +1,7 @@
 // The voting rules that an association supplies, as a JSON file.
 import json { Json }
 import ./arrears { Amount, read_amount }
-import ./input { trim_id }
+import ./ids { trim_id }
 import ./roll { Roll, Share, buildings, read_share, total_shares }
 import ./threshold { Threshold, Weight, weight_text }
 

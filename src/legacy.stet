@@ -1,6 +1,6 @@
 // The way in to the older Python module, legacy/condo_count.py. legacy.py answers this port.
 import ./count { Count, Outcome, Requirement }
-import ./input { BadLine }
+import ./csv_rows { BadLine }
 import ./proxies { Proxy }
 import ./roll { Roll }
 import ./threshold { Threshold, Weight }

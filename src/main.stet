@@ -6,8 +6,9 @@ import system
 import ./arrears { Charge, read_ledger }
 import ./audit
 import ./bylaws { Bylaws, Mismatch, read_bylaws }
-import ./input { BadLine, People }
+import ./csv_rows { BadLine }
 import ./meeting { BadMotion, read_agenda }
+import ./names { People }
 import ./proxies { read_proxies }
 import ./records { Records }
 import ./report

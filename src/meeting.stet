@@ -3,7 +3,9 @@ import csv
 import json { Json }
 import time { Date }
 import ./bylaws { ApprovalRules, Bylaws }
-import ./input { BadLine, People, trim_id }
+import ./csv_rows { BadLine }
+import ./ids { trim_id }
+import ./names { People }
 import ./roll { Roll, buildings, find_unit }
 import ./votes { Ballot, Choice }
 
@@ -133,7 +135,7 @@ BallotRow is csv.Csv
 
 pub fn Meeting.read_ballots(edit self, text: Str, roll: Roll, edit people: People) {
   var seen = Set<(Text, Text, Text)>()
-  input.each_row<BallotRow>(text, (row, line) => {
+  csv_rows.each_row<BallotRow>(text, (row, line) => {
     id = trim_id(row.motion)
     edit motion = @motions.get(id)
       else fail BadLine { line, reason: "motion {id} isn't on the agenda" }
@@ -141,10 +143,7 @@ pub fn Meeting.read_ballots(edit self, text: Str, roll: Roll, edit people: Peopl
     choice = Choice.from_name(row.choice.lower_ascii())
       else fail BadLine { line, reason: "the choice must be yes, no or abstain" }
 
-    voters = people.identify_all(row.voter, line)
-    if voters.is_empty() { fail BadLine { line, reason: "a name is blank" } }
-
-    for voter in voters {
+    for voter in people.identify_voters(row.voter, line) {
       // Nothing says which of two ballots the voter meant, so that's for the tellers to settle.
       if not seen.add((id, unit, voter)) {
         fail BadLine { line, reason: "{voter} has already voted for unit {unit} on this motion" }

@@ -117,6 +117,7 @@ table Entry | typed: Str    | voter: Str? {
   stranger  | " Max Roy"    | "Max Roy"
   empty     | ""            | none
   spaces    | " \u{3000}"   | none
+  no_width  | "\u{200b}"    | none
 }
 
 data DrawnRow { first: Entry, rest: List<Entry>, is_east: Bool, choice: Choice }

@@ -2,7 +2,8 @@
 import csv
 import time { Date }
 import ./bylaws { ProxyRules }
-import ./input { BadLine, People }
+import ./csv_rows { BadLine }
+import ./names { People }
 import ./roll { Roll, find_unit }
 
 pub data Proxy { unit: Text, holder: Text, signers: List<Text>, signed: Date, revoked: Date? }
@@ -185,14 +186,14 @@ ProxyRow is csv.Csv
 
 pub fn read_proxies(text: Str, roll: Roll, edit people: People) -> List<Proxy> {
   var proxies = List<Proxy>()
-  input.each_row<ProxyRow>(text, (row, line) => {
+  csv_rows.each_row<ProxyRow>(text, (row, line) => {
     unit = find_unit(row.unit, roll, line)
     if row.holder.has(';') {
       fail BadLine { line, reason: "the holder must be one name, with no semicolon" }
     }
 
     holder = people.identify(row.holder, line)
-    signers = people.identify_all(row.signed_by, line)
+    signers = people.identify_in_cell(row.signed_by, line)
     proxies.push(Proxy { unit, holder, signers, signed: row.signed, revoked: row.revoked })
   })
 

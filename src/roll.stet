@@ -1,6 +1,8 @@
 // The owner roll. Python still reads the file, and what it returns is checked here.
-import ./input { BadLine, People, spelling_key, trim_id }
+import ./csv_rows { BadLine }
+import ./ids { trim_id }
 import ./legacy { Legacy, RollRow }
+import ./names { People, spelling_key }
 import ./threshold { Weight }
 
 // This leaves room in a Weight for the older count, which can count a unit twice.
@@ -82,8 +84,7 @@ fn read_unit(row: RollRow, edit people: People) -> Unit {
     reason: "expected a share above 0, up to four billion, in at most 9 decimal places",
   }
 
-  var owners = List<Text>()
-  for name in row.owners { owners.push_unique(people.identify(name, line)) }
+  owners = people.identify_each(row.owners, line)
   if owners.is_empty() { fail BadLine { line, reason: "unit {row.id} has no owner" } }
 
   Unit { building: row.building, share, owners, line }

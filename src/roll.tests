@@ -26,6 +26,7 @@ test "a bad row is refused, with its line" {
     ("2,,1,Bo", "the building is blank"),
     ("2,\u{200b},1,Bo", "the building is blank"),
     ("2,East,1, ; ", "unit 2 has no owner"),
+    ("2,East,1,Bo;\u{200b}", "a name is blank"),
     ("2,East,4000000000,Bo", "the shares add up to more than four billion"),
     ("2,East,1,Bo,Cy", "expected 4 cells, but found 5"),
   )
@@ -67,7 +68,7 @@ test "Python reads a cell as the meeting's files are read, or refuses it as they
   text = "unit,building,share,owners\n{cells.join(",")}"
 
   var expected = List<Text>()
-  input.each_row<PlainRow>(text, (row, _) => {
+  csv_rows.each_row<PlainRow>(text, (row, _) => {
     for cell in [row.unit, row.building, row.share, row.owners] {
       expected.push(unicode.trim(cell))
     }
@@ -87,7 +88,7 @@ fn units_read(reader: CsvReader, text: Str) -> List<Text> {
   if reader is :python { return Legacy.read_roll(text).map(row => row.id) }
 
   var units = List<Text>()
-  input.each_row<PlainRow>(text, (row, _) => units.push(row.unit))
+  csv_rows.each_row<PlainRow>(text, (row, _) => units.push(row.unit))
   units
 }
 

@@ -1,7 +1,7 @@
 // Stops the count if a stranger's ballot contests a stand-in's. The stranger may be an owner whose
 // name was mistyped, and whose ballot should override the proxy. That's for the tellers to settle.
 import ./audit { Finding }
-import ./input { BadLine }
+import ./csv_rows { BadLine }
 import ./objections { SetAside, is_from_a_stranger, lists_the_strangers }
 import ./records { Records }
 import ./votes { Ballot }
