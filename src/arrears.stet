@@ -3,6 +3,7 @@ import csv
 import time { Date }
 import ./bylaws { ArrearsRule }
 import ./csv_rows { BadLine }
+import ./ids { Id }
 import ./roll { Roll, find_unit }
 
 pub type Money = Decimal(2)
@@ -63,7 +64,7 @@ fn is_overdue(charge: Charge, rule: ArrearsRule, meeting: Date) -> Bool {
   time.days_between(charge.due, meeting) >= rule.days_late
 }
 
-data ChargeRow { unit: Text, amount: Text, due: Date, paid: Date? }
+data ChargeRow { unit: Id, amount: Text, due: Date, paid: Date? }
 ChargeRow is csv.Csv
 
 pub fn read_ledger(text: Str, roll: Roll) -> List<Charge> {

@@ -1,7 +1,7 @@
 // The voting rules that an association supplies, as a JSON file.
 import json { Json }
 import ./arrears { Amount, read_amount }
-import ./ids { trim_id }
+import ./ids { Id, texts_of }
 import ./roll { Roll, Share, buildings, read_share, total_shares }
 import ./threshold { Threshold, Weight, weight_text }
 
@@ -90,9 +90,9 @@ pub Allowance is FromText {
   fn read(text: Str) -> Allowance? { Allowance { amount: try read_amount(text) } }
 }
 
-pub type BuildingNames = List<Text>
+pub type BuildingNames = List<Id>
   where not it.is_empty(), "needs at least one building",
-    Set.of(it.map(name => trim_id(name))).size == it.size, "names a building twice"
+    Set.of(texts_of(it)).size == it.size, "names a building twice"
 
 // This is in quotes in JSON, where a bare Share would be a number.
 pub data TotalShares { amount: Share }
@@ -109,8 +109,7 @@ pub TotalShares is FromText {
 
 // An unknown field is refused, since skipping a misspelled one would drop a rule unnoticed.
 pub fn read_bylaws(text: Str) -> Bylaws {
-  var bylaws = json.decode_strict<Bylaws>(text)
-  if bylaws.buildings is some(names) { bylaws.buildings = names.map(name => trim_id(name)) }
+  bylaws = json.decode_strict<Bylaws>(text)
   if bylaws.arrears is some(rule)
       and rule.exempt_kinds.first_where(kind => not bylaws.kinds.has(kind)) is some(unknown) {
     fail json.Error {
@@ -131,7 +130,8 @@ pub type Mismatch =
 pub fn Bylaws.mismatch(self, roll: Roll) -> Mismatch? {
   claim (result is none) == @agree_with(roll)
 
-  if @buildings is some(names) {
+  if @buildings is some(ids) {
+    names = texts_of(ids)
     (listed, on_roll) = (Set.of(names), Set.of(buildings(roll)))
     for _, unit in roll {
       if not listed.has(unit.building) { return :unlisted_building(unit.building, unit.line) }
@@ -150,8 +150,11 @@ pub fn Bylaws.mismatch(self, roll: Roll) -> Mismatch? {
 // The roll has exactly the buildings and the total that the bylaws give.
 pub spec fn Bylaws.agree_with(self, roll: Roll) -> Bool {
   (if @buildings is some(listed) {
-    (every _, unit in roll { listed.has(unit.building) }) and every name in listed {
-      any _, unit in roll { unit.building == name }
-    }
+    (every _, unit in roll {
+      any id in listed { id.text == unit.building }
+    })
+      and every id in listed {
+        any _, unit in roll { unit.building == id.text }
+      }
   }) and (if @total_shares is some(total) { roll.values().sum(unit => unit.share) == total.amount })
 }

@@ -4,7 +4,7 @@ import json { Json }
 import time { Date }
 import ./bylaws { ApprovalRules, Bylaws }
 import ./csv_rows { BadLine }
-import ./ids { trim_id }
+import ./ids { Id, texts_of }
 import ./names { People }
 import ./roll { Roll, buildings, find_unit }
 import ./votes { Ballot, Choice }
@@ -30,10 +30,10 @@ pub data Meeting { date: Date, motions: Map<Text, Motion> }
 data Agenda { date: Date, motions: List<AgendaItem> }
 
 data AgendaItem {
-  id: Text,
+  id: Id,
   title: Text,
   kind: Text,
-  buildings: List<Text>? = none,
+  buildings: List<Id>? = none,
   casting_vote: CastingVote? = none,
 }
 
@@ -42,13 +42,7 @@ Agenda is Json
 pub data BadMotion { id: Text, reason: Text }
 
 pub fn read_agenda(text: Str, roll: Roll, bylaws: Bylaws) -> Meeting {
-  var agenda = json.decode_strict<Agenda>(text)
-  for edit item in agenda.motions {
-    item.id = trim_id(item.id)
-    item.buildings = item.buildings.map(names => names.map(name => trim_id(name)))
-  }
-
-  schedule(agenda, roll, bylaws)
+  schedule(json.decode_strict<Agenda>(text), roll, bylaws)
 }
 
 fn schedule(agenda: Agenda, roll: Roll, bylaws: Bylaws) -> Meeting {
@@ -59,8 +53,8 @@ fn schedule(agenda: Agenda, roll: Roll, bylaws: Bylaws) -> Meeting {
   // Each item becomes a motion of its own kind, and no building that it affects is left out.
   claim if succeeds {
     every item in agenda.motions {
-      result.motions.get(item.id) is some(motion)
-        and (motion.id, motion.title, motion.kind) == (item.id, item.title, item.kind)
+      result.motions.get(item.id.text) is some(motion)
+        and (motion.id, motion.title, motion.kind) == (item.id.text, item.title, item.kind)
         and motion.casting_vote == item.casting_vote
         and every name: Text { motion.buildings.has(name) == affects(item, name, roll) }
     }
@@ -79,7 +73,7 @@ fn schedule(agenda: Agenda, roll: Roll, bylaws: Bylaws) -> Meeting {
   known = buildings(roll)
   var motions = Map<Text, Motion>()
   for item in agenda.motions {
-    id = item.id
+    id = item.id.text
     if motions.has(id) { fail BadMotion { id, reason: "its id is used twice" } }
 
     approvals = bylaws.kinds.get(item.kind)
@@ -104,11 +98,14 @@ fn schedule(agenda: Agenda, roll: Roll, bylaws: Bylaws) -> Meeting {
 fn affected_buildings(item: AgendaItem, approvals: ApprovalRules, known: Buildings) -> Buildings {
   // No building that the agenda names is left out, and if it names none, they're all affected.
   claim if succeeds {
-    every name: Text { result.has(name) == (item.buildings else known).has(name) }
+    every name: Text {
+      result.has(name)
+        == if item.buildings is some(named) { is_among(name, named) } else { known.has(name) }
+    }
   }
 
-  id = item.id
-  named = item.buildings else return known
+  id = item.id.text
+  named = texts_of(item.buildings else return known)
   if not approvals.any(rule => rule.in_each_building) {
     fail BadMotion { id, reason: "it names buildings, but its kind needs no building's approval" }
   }
@@ -126,17 +123,21 @@ fn affected_buildings(item: AgendaItem, approvals: ApprovalRules, known: Buildin
 }
 
 spec fn affects(item: AgendaItem, building: Text, roll: Roll) -> Bool {
-  if item.buildings is some(named) { return named.has(building) }
+  if item.buildings is some(named) { return is_among(building, named) }
   any _, unit in roll { unit.building == building }
 }
 
-data BallotRow { motion: Text, unit: Text, voter: Text, choice: Text }
+spec fn is_among(building: Text, named: [Id]) -> Bool {
+  any id in named { id.text == building }
+}
+
+data BallotRow { motion: Id, unit: Id, voter: Text, choice: Text }
 BallotRow is csv.Csv
 
 pub fn Meeting.read_ballots(edit self, text: Str, roll: Roll, edit people: People) {
   var seen = Set<(Text, Text, Text)>()
   csv_rows.each_row<BallotRow>(text, (row, line) => {
-    id = trim_id(row.motion)
+    id = row.motion.text
     edit motion = @motions.get(id)
       else fail BadLine { line, reason: "motion {id} isn't on the agenda" }
     unit = find_unit(row.unit, roll, line)

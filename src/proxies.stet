@@ -3,6 +3,7 @@ import csv
 import time { Date }
 import ./bylaws { ProxyRules }
 import ./csv_rows { BadLine }
+import ./ids { Id }
 import ./names { People }
 import ./roll { Roll, find_unit }
 
@@ -181,7 +182,7 @@ fn holder_defect(rules: ProxyRules, is_owner: Bool, already_held: Int) -> Defect
   if rules.max_per_holder is some(limit) and already_held >= limit { :over_limit } else { none }
 }
 
-data ProxyRow { unit: Text, holder: Text, signed_by: Text, signed: Date, revoked: Date? }
+data ProxyRow { unit: Id, holder: Text, signed_by: Text, signed: Date, revoked: Date? }
 ProxyRow is csv.Csv
 
 pub fn read_proxies(text: Str, roll: Roll, edit people: People) -> List<Proxy> {

@@ -1,6 +1,6 @@
 // The owner roll. Python still reads the file, and what it returns is checked here.
 import ./csv_rows { BadLine }
-import ./ids { trim_id }
+import ./ids { Id }
 import ./legacy { Legacy, RollRow }
 import ./names { People, spelling_key }
 import ./threshold { Weight }
@@ -92,14 +92,13 @@ fn read_unit(row: RollRow, edit people: People) -> Unit {
 
 pub fn read_share(text: Str) -> Share? { Share.of(try Weight.read(text)) }
 
-// The id of the unit that a cell of another file names.
-pub fn find_unit(cell: Str, roll: Roll, line: Int) -> Text {
-  unit = trim_id(cell)
-  if not roll.has(unit) {
-    fail BadLine { line, reason: "unit {unit} isn't on the roll" }
+// The unit that a row of another file names.
+pub fn find_unit(id: Id, roll: Roll, line: Int) -> Text {
+  if not roll.has(id.text) {
+    fail BadLine { line, reason: "unit {id.text} isn't on the roll" }
   }
 
-  unit
+  id.text
 }
 
 // Each building once, in the roll's order.

@@ -2,6 +2,7 @@
 import server/scenarios
 import ../bylaws { BuildingNames, Bylaws, TotalShares }
 import ../fixtures { arrears_rule, majority, plain_bylaws }
+import ../ids { Id }
 import ./support { Item, TestMeeting, reported, sample, sample_bylaws, sample_result, stopped }
 
 with scenarios
@@ -38,7 +39,7 @@ test "a slip on the roll doesn't change the ownership" {
 }
 
 // The bylaws' list of buildings, from their names with commas between them.
-fn listed(names: Str) -> BuildingNames { names.split(',').map(name => "{name}") }
+fn listed(names: Str) -> BuildingNames { names.split(',').map(name => Id(name)) }
 
 test "the roll has to match the bylaws exactly, and its buildings come first" {
   (buildings, message) = each(
@@ -94,7 +95,7 @@ test "spaces around an id are ignored in every file, and aren't printed" {
         days_late: 60,
         more_than: 500,
       ),
-      buildings: listed("East ,West\u{a0}"),
+      buildings: listed("East,West"),
     },
     roll: [
       "E5\u{a0},East,40,Ann",
@@ -120,7 +121,8 @@ test "spaces around an id are ignored in every file, and aren't printed" {
     ledger: ["W3\u{a0},600,2026-06-01,"],
   }
 
-  expect meeting.count() == reported("""
+  files = meeting.files().amended("bylaws.json", `["East","West"]`, `["East ", "West\u00a0"]`)
+  expect files.count() == reported("""
     Meeting of 2026-11-18: 4 units, with shares that total 100
 
     Motion  Title                  Exact count  Older count  Turns on
