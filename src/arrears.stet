@@ -1,7 +1,7 @@
-// The ledger of charges, and the units that lose their votes for being behind on them.
+// The bylaws' rule on arrears, the ledger of charges, and the units that owe too much under it.
 import csv
+import json
 import time { Date }
-import ./bylaws { ArrearsRule }
 import ./csv_rows { BadLine }
 import ./ids { Id }
 import ./roll { Roll, find_unit }
@@ -15,6 +15,57 @@ pub fn read_amount(text: Str) -> Amount? {
   // A third place is refused even if it's 0, since "1.500" may mean fifteen hundred.
   if text.cut('.') is (_, some(places)) and places.size > 2 { return none }
   Amount.of(try Money.read(text))
+}
+
+// When a unit that's behind on its charges loses its vote.
+pub data ArrearsRule {
+  days_late: Size,
+  more_than: Allowance,
+  reduce_quorum: Bool,    // Whether suspended units leave a quorum's total.
+  reduce_approval: Bool,  // And that of an approval that's measured against the roll.
+  exempt_kinds: List<Text> = [],
+}
+
+// A misspelled kind would otherwise lose its exemption unnoticed.
+pub fn ArrearsRule.check_exempt_kinds(self, kinds: [Text]) {
+  unknown = @exempt_kinds.first_where(kind => not kinds.has(kind)) else return
+  error = json.Error {
+    path: "arrears.exempt_kinds",
+    reason: "the bylaws have no kind named {unknown}",
+  }
+
+  // The message shows * for a path that json didn't write itself, unless it's told what to show.
+  fail error.with_logged_path("arrears.exempt_kinds")
+}
+
+// The units that a threshold is measured against, if it's measured against the roll.
+pub type Electorate =
+  | all_units
+  | eligible_units  // Those that aren't suspended.
+
+pub fn quorum_electorate(arrears: ArrearsRule?) -> Electorate {
+  claim (result is :eligible_units) == (arrears is some(rule) and rule.reduce_quorum)
+
+  if arrears?.reduce_quorum == true { :eligible_units } else { :all_units }
+}
+
+pub fn approval_electorate(arrears: ArrearsRule?) -> Electorate {
+  claim (result is :eligible_units) == (arrears is some(rule) and rule.reduce_approval)
+
+  if arrears?.reduce_approval == true { :eligible_units } else { :all_units }
+}
+
+// The most that a unit may have overdue and still vote. It's in quotes in JSON.
+pub data Allowance { amount: Amount }
+
+pub Allowance is Shown {
+  fn text(self) -> Text { @amount.text() }
+}
+
+pub Allowance is FromText {
+  misfit = `must be from 0 to below a billion, in quotes and in at most 2 decimal places`
+
+  fn read(text: Str) -> Allowance? { Allowance { amount: try read_amount(text) } }
 }
 
 pub data Charge { unit: Text, amount: Amount, due: Date, paid: Date? }

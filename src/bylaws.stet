@@ -1,6 +1,6 @@
 // The voting rules that an association supplies, as a JSON file.
 import json { Json }
-import ./arrears { Amount, read_amount }
+import ./arrears { ArrearsRule }
 import ./ids { Id, texts_of }
 import ./roll { Roll, Share, buildings, read_share, total_shares }
 import ./threshold { Threshold, Weight, weight_text }
@@ -51,45 +51,6 @@ pub data ProxyRules {
   max_per_holder: Size? = none,
 }
 
-// When a unit that's behind on its charges loses its vote.
-pub data ArrearsRule {
-  days_late: Size,
-  more_than: Allowance,
-  reduce_quorum: Bool,    // Whether suspended units leave a quorum's total.
-  reduce_approval: Bool,  // And that of an approval that's measured against the roll.
-  exempt_kinds: List<Text> = [],
-}
-
-// The units that a threshold is measured against, if it's measured against the roll.
-pub type Electorate =
-  | all_units
-  | eligible_units  // Those that aren't suspended.
-
-pub fn Bylaws.quorum_electorate(self) -> Electorate {
-  claim (result is :eligible_units) == (@arrears is some(rule) and rule.reduce_quorum)
-
-  if @arrears?.reduce_quorum == true { :eligible_units } else { :all_units }
-}
-
-pub fn Bylaws.approval_electorate(self) -> Electorate {
-  claim (result is :eligible_units) == (@arrears is some(rule) and rule.reduce_approval)
-
-  if @arrears?.reduce_approval == true { :eligible_units } else { :all_units }
-}
-
-// The most that a unit may have overdue and still vote. It's in quotes in JSON.
-pub data Allowance { amount: Amount }
-
-pub Allowance is Shown {
-  fn text(self) -> Text { @amount.text() }
-}
-
-pub Allowance is FromText {
-  misfit = `must be from 0 to below a billion, in quotes and in at most 2 decimal places`
-
-  fn read(text: Str) -> Allowance? { Allowance { amount: try read_amount(text) } }
-}
-
 pub type BuildingNames = List<Id>
   where not it.is_empty(), "needs at least one building",
     Set.of(texts_of(it)).size == it.size, "names a building twice"
@@ -110,14 +71,7 @@ pub TotalShares is FromText {
 // An unknown field is refused, since skipping a misspelled one would drop a rule unnoticed.
 pub fn read_bylaws(text: Str) -> Bylaws {
   bylaws = json.decode_strict<Bylaws>(text)
-  if bylaws.arrears is some(rule)
-      and rule.exempt_kinds.first_where(kind => not bylaws.kinds.has(kind)) is some(unknown) {
-    fail json.Error {
-      path: "arrears.exempt_kinds",
-      reason: "the bylaws have no kind named {unknown}",
-    }.with_logged_path("arrears.exempt_kinds")
-  }
-
+  if bylaws.arrears is some(rule) { rule.check_exempt_kinds(bylaws.kinds.keys()) }
   bylaws
 }
 

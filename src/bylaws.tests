@@ -1,3 +1,5 @@
+import ./arrears { Allowance }
+
 const sample: Text = `
   {
     "quorum": [{"count": "shares", "needs": "more than 50%"}],

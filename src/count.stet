@@ -1,5 +1,6 @@
 // The exact count of a motion.
-import ./bylaws { ApprovalRule, Base, Bylaws, Electorate, Measure, QuorumRule }
+import ./arrears { Electorate, approval_electorate, quorum_electorate }
+import ./bylaws { ApprovalRule, Base, Bylaws, Measure, QuorumRule }
 import ./meeting { CastingVote, Motion }
 import ./tally { Poll, Tally, power_for, power_of, total_power }
 import ./threshold { Margin, Threshold, Weight }
@@ -117,19 +118,19 @@ fn for_quorum(rule: QuorumRule, bylaws: Bylaws) -> Requirement {
     measure: rule.count,
     threshold: rule.needs,
     building: none,
-    electorate: bylaws.quorum_electorate(),
+    electorate: quorum_electorate(bylaws.arrears),
   }
 }
 
 fn for_approval(rule: ApprovalRule, bylaws: Bylaws, buildings: [Text]) -> List<Requirement> {
-  claim result == rule_requirements(rule, bylaws.approval_electorate(), buildings)
+  claim result == rule_requirements(rule, approval_electorate(bylaws.arrears), buildings)
 
   overall = Requirement {
     purpose: :approval(rule.of),
     measure: rule.count,
     threshold: rule.needs,
     building: none,
-    electorate: bylaws.approval_electorate(),
+    electorate: approval_electorate(bylaws.arrears),
   }
 
   if not rule.in_each_building { return [overall] }
@@ -224,7 +225,7 @@ proof fn the_requirements_are_the_rules(bylaws: Bylaws, motion: Motion, votes: [
     }
   }
 
-  spec electorate = bylaws.approval_electorate()
+  spec electorate = approval_electorate(bylaws.arrears)
   prove every rule in motion.approvals {
     is_rule_met(rule, electorate, motion.buildings, votes, motion.casting_vote)
       == every requirement in rule_requirements(rule, electorate, motion.buildings) {
@@ -241,13 +242,23 @@ pub spec fn has_quorum(bylaws: Bylaws, votes: [UnitVote]) -> Bool {
     cast = power_for(:yes, votes, rule.count, none) + power_for(:no, votes, rule.count, none)
     abstaining = power_for(:abstain, votes, rule.count, none)
     attending = if bylaws.abstentions_count_for_quorum { cast + abstaining } else { cast }
-    reaches(rule.needs, attending, roll_power(bylaws.quorum_electorate(), votes, rule.count, none))
+    reaches(
+      rule.needs,
+      attending,
+      roll_power(quorum_electorate(bylaws.arrears), votes, rule.count, none),
+    )
   }
 }
 
 pub spec fn is_approved(bylaws: Bylaws, motion: Motion, votes: [UnitVote]) -> Bool {
   every rule in motion.approvals {
-    is_rule_met(rule, bylaws.approval_electorate(), motion.buildings, votes, motion.casting_vote)
+    is_rule_met(
+      rule,
+      approval_electorate(bylaws.arrears),
+      motion.buildings,
+      votes,
+      motion.casting_vote,
+    )
   }
 }
 
@@ -278,7 +289,7 @@ spec fn is_rule_reached(
 
 spec fn is_motion_tied(bylaws: Bylaws, motion: Motion, votes: [UnitVote]) -> Bool {
   any rule in motion.approvals {
-    not rule.in_each_building and is_rule_tied(rule, bylaws.approval_electorate(), votes)
+    not rule.in_each_building and is_rule_tied(rule, approval_electorate(bylaws.arrears), votes)
   }
 }
 
@@ -314,12 +325,12 @@ spec fn quorum_requirements(bylaws: Bylaws) -> [Requirement] {
     measure: rule.count,
     threshold: rule.needs,
     building: none,
-    electorate: bylaws.quorum_electorate(),
+    electorate: quorum_electorate(bylaws.arrears),
   })
 }
 
 spec fn approval_requirements(bylaws: Bylaws, motion: Motion) -> [Requirement] {
-  electorate = bylaws.approval_electorate()
+  electorate = approval_electorate(bylaws.arrears)
   motion.approvals.flat_map(rule => rule_requirements(rule, electorate, motion.buildings))
 }
 

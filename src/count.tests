@@ -1,4 +1,4 @@
-import ./bylaws { ArrearsRule }
+import ./arrears { ArrearsRule }
 import ./fixtures { arrears_rule, majority, motion_needing, needs, plain_bylaws }
 import ./votes { Vote }
 

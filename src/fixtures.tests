@@ -1,10 +1,7 @@
 // The bylaws and the motion that tests start from. A test names each rule in which it differs.
 import time { Date }
-import ./arrears { Amount }
-import ./bylaws {
-  Allowance, ApprovalRule, ApprovalRules, ArrearsRule, Base, Bylaws, Measure, ProxyRules,
-  QuorumRule,
-}
+import ./arrears { Allowance, Amount, ArrearsRule }
+import ./bylaws { ApprovalRule, ApprovalRules, Base, Bylaws, Measure, ProxyRules, QuorumRule }
 import ./meeting { Buildings, Meeting, Motion }
 import ./threshold { Threshold }
 

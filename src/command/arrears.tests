@@ -1,6 +1,7 @@
 // The ledger, and the units whose votes it suspends.
 import server/scenarios
-import ../bylaws { ArrearsRule, Bylaws, ProxyRules, QuorumRule, TotalShares }
+import ../arrears { ArrearsRule }
+import ../bylaws { Bylaws, ProxyRules, QuorumRule, TotalShares }
 import ../fixtures { arrears_rule, majority, needs, plain_bylaws }
 import ./support { Item, TestMeeting, reported, stopped }
 
