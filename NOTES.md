@@ -22,6 +22,7 @@ None.
 ### The count
 - Quorum is taken on each motion, from the ballots. So someone who attends and doesn't vote has to be recorded as abstaining.
 - A building needs no quorum of its own. Bylaws can get that effect by measuring its approval against its whole roll.
+- A percentage in the bylaws is taken literally: 66.7% is not 2/3.
 - A threshold is never met by no votes at all, so a motion fails if everyone abstains, or if nobody votes in a building whose approval it needs, even one whose units are all suspended.
 - Joint owners who can't settle on a vote abstain. Their share isn't divided, and their proxy is still overridden.
 - One casting vote settles every threshold that's tied on its motion, as when both the shares and the units are level.
@@ -34,7 +35,6 @@ None.
 - If several of one holder's proxies for a unit were refused, one reason is shown, which is that of the one signed last. So a revoked proxy whose last row is badly signed is listed as lacking a signature.
 
 ### The older count
-- It makes six mistakes. It rounds to a tenth of a percent, treats abstentions one way whatever the bylaws say, takes any proxy on file even when the owner voted too, lets the first joint owner's ballot stand for the unit, counts as though nobody owed anything, and counts as though the chair had cast no vote.
 - Of its six mistakes, only ignoring arrears gives a suspended unit a vote, or puts it back in a total.
 - A recount with some or all of its other mistakes, but not that of ignoring the chair, lets the casting vote decide any exact tie in its own figures. Figures that only round to 50.0% are no tie.
 - It's given the same checked records as the exact count, so the spelling of a name never makes them differ.
@@ -42,12 +42,13 @@ None.
 ### Names and ids
 - Invisible characters don't count in a name. Any dash or minus sign is a hyphen, and an okina, a prime or an acute or grave accent by itself is an apostrophe. Accents on letters count, but the dot on an i doesn't.
 - The report prints a name as it was first written, with one plain space between its words.
+- Between semicolons, a name that's only a zero-width space is skipped on a ballot or among a proxy's signers, but is refused on the roll.
 - The spaces that are ignored around an id are Unicode's white space and U+001C to U+001F. A zero-width character is part of the id.
 
 ### What stops the count
-- An unknown unit, motion, kind, building or JSON field does, and so does a second ballot from one person for the same unit and motion.
+- An unknown unit, motion, kind, building or JSON field stops it, and so does a second ballot from one person for the same unit and motion.
 - The words in the JSON files are in lower case, so a casting vote of "Yes" is refused.
-- A percentage in the bylaws is taken literally: 66.7% is not 2/3. A threshold of 0, above 100% or of "more than 100%" is refused, as are bylaws with no quorum rule.
+- A threshold of 0, above 100% or of "more than 100%" is refused, as are bylaws with no quorum rule.
 - Shares are above 0, have at most 9 decimal places and total at most four billion. Any other roll is refused, and never rounded.
 - Money that's written with a third decimal place is refused even if that's 0, since "1.500" may mean fifteen hundred.
 - A CSV cell with a space outside its quotes is refused.

@@ -1,13 +1,20 @@
 # Condominium vote thresholds
 
-Counts a condominium meeting's votes exactly under the bylaws that you supply, and compares the outcomes with those of the board's older count in Python. The older module, legacy/condo_count.py, still reads the owner roll.
+This command counts the votes at a condominium's meeting, exactly and under the bylaws that you supply. It says whether each motion passes, and by what margin each threshold was met or missed. It also runs the board's older count, legacy/condo_count.py, on the same ballots, and says why the two disagree wherever they do.
 
-Building needs Python 3.11 or later and a C compiler. Keep the folder main.foreign beside the program.
+An owner may sign a *proxy*, which is a form that lets somebody else vote for the unit. The holder of a proxy that the bylaws accept is the unit's *stand-in*. A stand-in's ballot counts only if none of the unit's owners casts one.
+
+Read [what can go wrong](#what-can-go-wrong) before you rely on a count.
+
+## Running a count
+To build the program you need Stet, Python 3.11 or later and a C compiler. If you move the program, keep the folder main.foreign beside it. These commands build it and count the sample meeting, from its owner roll, its bylaws and the meeting's folder:
 
     stet build
     tmp/main sample/roll.csv sample/bylaws.json sample/meeting
 
-The [report](sample/report.txt) begins with what each motion turns on:
+The [report](sample/report.txt) begins with each motion's outcome under both counts:
+
+    Meeting of 2026-11-18: 9 units, with shares that total 100
 
     Motion  Title                       Exact count  Older count  Turns on
     1       Ban short-term rentals      fails        passes       rounding
@@ -17,19 +24,31 @@ The [report](sample/report.txt) begins with what each motion turns on:
     5       Remove the treasurer        fails        fails
     6       Repaint the lobbies         no quorum    passes       a wrongly counted proxy
 
-Then, for each motion, it gives the tally, each threshold's margin in shares or units, and any ballots that were set aside:
+Then, for each motion, it gives the tally, each threshold's margin in shares or units, and any ballots that were set aside. These are motion 1's thresholds:
 
               Needs                        Has           Exact margin    Older count
     Quorum    more than 1/2 of all shares  90.55 of 100  met by 40.55    met at 90.6%
     Approval  at least 2/3 of all shares   66.65 of 100  missed by 1/60  met at 66.7%
     Approval  more than 1/2 of all units   6 of 9        met by 1.5      met at 66.7%
 
-A motion *turns on* a mistake if making just that mistake gives the older count's outcome. Besides the three above, the older count mishandles joint owners who disagree, and knows nothing of suspended units or the casting vote. "A together with B" means that it takes both, and "A, or B" that either is enough. "Offset by another mistake" means that the counts agree only because mistakes cancel out.
-
 The exit code is 0 for a report, 1 if a file is wrong or the report can't be written, and 2 for a wrong command line.
 
+## What the older count gets wrong
+The older module still reads the owner roll, but its count never decides a motion. It makes six mistakes.
+
+| The report says | What the older count does |
+|-|-|
+| rounding | It rounds each figure and threshold to a tenth of a percent, so 66.65% meets two thirds. |
+| abstentions | It counts them toward a quorum and leaves them out of those present for an approval, whatever the bylaws say. |
+| a wrongly counted proxy | It takes any proxy on file, even a bad one, and counts it even if the owner voted too. |
+| joint owners who disagree | It lets the first ballot from any of a unit's owners stand for the unit. |
+| suspended units | It counts as though nobody owed anything. |
+| the casting vote | It counts as though the chair had cast no vote. |
+
+A motion *turns on* a mistake if making just that mistake gives the older count's outcome. "A together with B" means that it takes both, and "A, or B" that either is enough. "Offset by another mistake" means that the counts agree only because mistakes cancel out.
+
 ## The files
-sample/ has one of each.
+The folder sample/ has an example of each file.
 
 No CSV cell may hold a line break, even in the header or a column that isn't used, so an address has to be on one line. Otherwise two stray quotes, such as ditto marks, would swallow the rows between them. Windows line endings between rows are fine.
 
@@ -49,7 +68,7 @@ No CSV cell may hold a line break, even in the header or a column that isn't use
 | `buildings` | Optional. Exactly the roll's buildings, each once, in any order and spelled exactly as there, such as `["East", "West"]`. |
 | `total_shares` | Optional. Exactly what the roll's shares add up to, in quotes and written as a share is, such as `"100"`. |
 
-The count stops if the roll disagrees with `buildings` or `total_shares`. **Without them, these slips go unnoticed:** "Wset" for "West" makes another building, and "E-5" beside "E5" another unit.
+The count stops if the roll disagrees with `buildings` or `total_shares`.
 
 **The meeting** is a folder with three files, and arrears.csv too if the bylaws have a rule on arrears.
 - agenda.json has the `date` and the `motions`. Each has an `id`, a `title`, a `kind`, and optionally the `buildings` that it affects, which are otherwise all of them, and the chair's `casting_vote`.
@@ -58,24 +77,15 @@ The count stops if the roll disagrees with `buildings` or `total_shares`. **With
 
 A revocation may be on a row of its own. Rows with the same unit, holder and signing date share the earliest revocation that any of them gives, whatever their order or signers. A row with another signing date is another proxy.
 
-A *stranger* to a unit neither owns it nor holds any proxy filed for it, good or refused. If a stand-in's ballot would be a unit's vote, and a stranger also cast one for that unit on that motion, the count stops, since the stranger may be an owner whose name was mistyped. The error gives the first such ballot in the file.
+### Ballots that don't count
+A ballot that isn't its unit's vote is set aside, and the report lists it with the reason.
 
-Anywhere else, a stranger's ballot is set aside and listed. **A misspelled owner's ballot is lost there, so the tellers must read the list.**
+A *stranger* to a unit neither owns it nor holds any proxy filed for it, good or refused. If a stand-in's ballot would be a unit's vote, and a stranger also cast one for that unit on that motion, the count stops, since the stranger may be an owner whose name was mistyped. The error gives the first such ballot in the file. Anywhere else, a stranger's ballot is only set aside.
 
-**So is an owner's ballot that's typed under the wrong unit,** where it's a stranger's. With W3 for W2 on Iris Novak's no, her ballot is set aside and listed, her stand-in's yes counts, and the sample's motion 3 passes.
-
-## Names and ids
+### Names and ids
 Case, spaces and the style of a hyphen or an apostrophe never count in a name, so "Grace DeLuca" is "Grace De Luca". A roll is refused if two of its units or buildings match in that way, as "E 5" and "E5" do.
 
 Spaces of any kind before or after the id of a unit, building or motion are ignored in every file, and aren't printed. Ids otherwise match exactly.
-
-## Limits
-Each of these can decide a motion.
-- Full stops and look-alike letters count in a name. "J. R. Smith" isn't "J R Smith", and "Ștefan" isn't "Ştefan".
-- Two owners of one name are one person, so add "Jr" or the like to tell them apart.
-- A later proxy with a misspelled signer replaces nothing, so the earlier one stays in force.
-- Row order settles proxies signed on one day. The one further down the file is the later.
-- A share of "1.250" is one and a quarter. Giving `total_shares` catches one that was meant as 1250.
 
 ## Units in arrears
 The bylaws may take the vote from a unit that's behind on its charges. Only `exempt_kinds` is optional.
@@ -88,7 +98,7 @@ The meeting's folder then needs a ledger, arrears.csv, with `unit`, `amount`, an
     unit,amount,due,paid
     W1,1250.5,2026-06-01,
 
-Each row is one charge, even if two are identical. **Write a partly paid charge as two rows** with the same `due`: the part that was paid, with its date, and the rest, with `paid` blank. Money has at most two decimal places, and is below a billion. An amount is above 0, and `more_than` may be 0.
+Each row is one charge. Write a partly paid charge as two rows with the same `due`: the part that was paid, with its date, and the rest, with `paid` blank. Money has at most two decimal places, and is below a billion. An amount is above 0, and `more_than` may be 0.
 
 A charge is *overdue* if it fell due at least `days_late` days before the meeting, and wasn't paid on or before the meeting's day. A unit is *suspended* if its overdue charges add up to more than `more_than`. Its owners may still vote their other units and hold proxies.
 
@@ -96,7 +106,7 @@ A motion of an exempt kind is counted as though nobody owed anything. On any oth
 - A suspended unit has no vote, doesn't abstain, and doesn't help to make a quorum. Every ballot for it is set aside, so a stranger's doesn't stop the count.
 - With `reduce_quorum`, suspended units leave the total that a quorum is measured against. With `reduce_approval`, they leave the total of each approval that's measured against the roll, in each building too. The report calls what's left "eligible".
 
-For example:
+This command counts a sample meeting that has a unit in arrears:
 
     tmp/main sample/arrears/roll.csv sample/arrears/bylaws.json sample/arrears/meeting
 
@@ -121,33 +131,65 @@ If the bylaws give `"casting_vote": true`, a motion on the agenda may give the c
 
 A motion is *tied* if its kind needs more than one half across the whole association, and yes and no each have exactly half of the total that this is measured against. A total of 0 is no tie. Nor is a level vote in one building's approval, or under "at least 1/2".
 
-A tied motion passes on the chair's yes, and fails on a no or with no casting vote. On any other motion the casting vote decides nothing. **A tied motion still needs its quorum, and each approval that isn't tied.** The casting vote has no share and belongs to no unit, so no figure includes it:
+A tied motion passes on the chair's yes, and fails on a no or with no casting vote. On any other motion the casting vote decides nothing. A tied motion still needs its quorum, and each approval that isn't tied. The casting vote has no share and belongs to no unit, so no figure includes it:
 
               Needs                          Has        Exact margin                   Older count
     Quorum    more than 1/2 of all shares    90 of 100  met by 40                      met at 90.0%
     Approval  more than 1/2 of units voting  2 of 4     tied, met by the casting vote  missed at 50.0%
 
+## What can go wrong
+The program can't tell these slips from what was meant, and each of them can decide a motion.
+
+**The tellers must read the list of ballots that were set aside,** since a lost ballot shows nowhere else.
+- A misspelled owner's ballot is taken for a stranger's. Unless that stops the count, the ballot is set aside and lost.
+- So is an owner's ballot that's typed under the wrong unit. With W3 for W2 on Iris Novak's no, her ballot is set aside and listed, her stand-in's yes counts, and the sample's motion 3 passes.
+
+**Spell each person's name one way, and no two people's alike.**
+- Full stops and look-alike letters count in a name. "J. R. Smith" isn't "J R Smith", and "Ștefan" isn't "Ştefan".
+- A holder whose name is spelled in two ways can exceed the limit on proxies with no warning.
+- A later proxy with a misspelled signer replaces nothing, so the earlier one stays in force.
+- Two owners of one name are one person, so add "Jr" or the like to tell them apart.
+
+**Give `buildings` and `total_shares` in the bylaws,** or these slips on the roll go unnoticed.
+- "Wset" for "West" makes another building, and "E-5" beside "E5" makes another unit.
+- A share of "1.250" is one and a quarter, even if it was meant as 1250.
+
+**Check the rows of each file.**
+- Row order settles proxies that were signed on one day. The one further down the file is the later.
+- Two identical rows in the ledger are two charges, so a charge that's entered twice can take a unit's vote.
+- A file that's cut short can look complete.
+
 ## What's proved
-The proofs start from the roll, bylaws, agenda, proxies, ballots and ledger as they were read, and end at the results, before they're worded as a report. They say what's true of a count that finishes, and not that it will.
+Stet's prover shows that the rules below hold for every input. The proofs start from the roll, bylaws, agenda, proxies, ballots and ledger as they were read, and end at the results, before they're worded as a report. They say what's true of a count that finishes, and not that it will finish.
 
-**They don't prove who is who.** Matching names is only tested, and two spellings that don't match, even "J. R. Smith" and "J R Smith", are two people in every rule below. So an owner's ballot can be set aside as a stranger's, and a holder can exceed the limit on proxies with no warning.
-- Each motion on the agenda is counted once, from its own ballots and this meeting's stand-ins. Nothing that the older count answers can change a unit's vote, an exact margin or the exact outcome.
-- A motion's count has one entry for each unit on the roll, with that unit's own share, and only that unit's ballots and charges decide it. The votes in a tally never exceed the ownership, and yes, no, abstain, absent and suspended add up to the whole roll, by shares and by units.
-- A unit loses its vote exactly when its overdue charges exceed the bylaws' amount and the motion isn't exempt. One that has paid all that was due by the meeting never does.
-- On a motion that isn't exempt, no ballot for a suspended unit changes any unit's vote, an exact figure or the exact outcome.
-- Once an owner has cast a ballot for a unit whose vote isn't suspended, the unit's vote is the same as if there were no proxy. It's that owner's own choice, unless another of its owners cast a different one. Then the bylaws' rule for joint owners decides, and the unit abstains if that settles nothing.
-- If a unit isn't suspended and none of its owners cast a ballot, its stand-in's ballot counts. A unit's yes or no is always on a ballot from one of its owners or its stand-in.
+**They don't prove who is who.** Matching names is only tested, and two spellings that don't match are two people in every rule below.
+
+### Each unit's vote
+- Each motion is counted once, and each unit on the roll is in its count once, with its own share. Yes, no, abstain, absent and suspended add up to the whole roll, by shares and by units.
+- Only a unit's own ballots, its stand-in and its charges decide its vote. Its yes or no is always on a ballot from one of its owners or its stand-in.
+- Unless a unit is suspended, an owner's ballot overrides any proxy. It's the unit's vote unless another of its owners cast a different one. Then the bylaws' rule for joint owners decides, and the unit abstains if that settles nothing. If no owner cast a ballot, the stand-in's counts.
+
+### Stand-ins and strangers
+- Somebody is a unit's stand-in exactly when they hold a proxy for it that's signed by the owners whom the bylaws require, isn't postdated, replaced or expired, isn't revoked on any of its rows by the meeting's day, and is within the limits on who may hold proxies and how many.
 - No report counts a stand-in's ballot for a unit that also has a stranger's ballot on that motion, and the check for strangers stops no other count.
-- Somebody is a unit's stand-in exactly when they hold a proxy for it that's signed by the owners whom the bylaws require, isn't postdated, replaced, revoked or expired, and is within the limits on who may hold proxies and how many.
-- A proxy that any of its rows revokes by the meeting's day never gives a vote in the exact count.
-- A motion is checked against each threshold that applies to it, and no other. The figures and the margin are exact. They alone decide whether the threshold is met, unless it's tied and the chair gave a casting vote. Suspended units leave its total just where the bylaws say so.
-- Exactly two thirds meets "at least 2/3" and fails "more than 2/3". More support out of the same total never turns a threshold that was met into a miss. Less opposition can, by undoing a tie that the chair's yes would have decided.
-- A motion passes exactly when it has a quorum and every approval that its rules ask for, in each affected building where they say so. If it needs the buildings' approval, it can't pass without a yes in each of them.
-- The casting vote never changes the exact outcome of a motion that isn't tied, and is never added to a tally, to the votes that count toward a threshold, or to the total that they're measured against.
-- A tied motion passes only on the chair's yes. The chair can't defeat a motion that would otherwise pass.
-- Where a motion needs half or more of the association's shares or units, it can't pass with fewer of them voting yes than no, whatever the chair casts.
 
-Some steps on either side of the count are proved too.
+### Arrears
+- A unit loses its vote exactly when its overdue charges exceed the bylaws' amount and the motion isn't exempt. One that has paid all that was due by the meeting never does.
+- No ballot for a unit that has lost its vote changes any unit's vote, an exact figure or the exact outcome.
+
+### Thresholds and outcomes
+- A motion is checked against each threshold that applies to it, and no other. The figures and the margin are exact, and suspended units leave a total just where the bylaws say so.
+- The figures alone decide whether a threshold is met, unless it's tied and the chair gave a casting vote. Exactly two thirds meets "at least 2/3" and fails "more than 2/3".
+- More support out of the same total never turns a threshold that was met into a miss. Less opposition can, by undoing a tie that the chair's yes would have decided.
+- A motion passes exactly when it has a quorum and every approval that its rules ask for. If it needs the buildings' approval, it can't pass without a yes in each affected building.
+- Nothing that the older count answers can change a unit's vote, an exact margin or the exact outcome.
+
+### The casting vote
+- It's never added to a tally, to the votes that count toward a threshold, or to the total that they're measured against.
+- It changes the exact outcome only of a tied motion, which passes only on the chair's yes.
+- The chair can't defeat a motion that would otherwise pass. Nor can the chair pass one that needs half or more of the association's shares or units, if fewer of them voted yes than no.
+
+### Before and after the count
 - In a roll that's accepted, each row that Python read is one unit, with that row's building and share. No two units or buildings are spelled so alike that they'd match as names, as "West" and "west" would.
 - No report is printed from a roll that disagrees with the buildings or the total that the bylaws give, and that check stops no roll that agrees.
 - In an agenda that's accepted, each item is one motion, with its kind's rules, the buildings that it affects and its own casting vote. None has a casting vote unless the bylaws allow it.
@@ -159,10 +201,16 @@ The program stops with no report if either of these is false.
 - An outcome that differs from the older count's has some explanation. So a change to the older count's rules needs a matching change in src/causes.stet, and in test/model.py.
 
 ## What's only tested
-- Reading the files, which includes matching names and ids, taking a ballot in several names as one from each, refusing a line break in a cell, reading a threshold, an amount of money or a casting vote, stopping if the ledger or its rule is missing, and giving each unit its owners and each motion its ballots. Nothing proves that a good file is accepted.
-- Wording the report, which includes each margin's digits, which column an outcome or a figure goes in, the table of suspended units and where it says "eligible" or "tied".
-- The Python code, and what a motion turns on.
-- Which ballots are listed as set aside, and the reason given for each.
-- Which stranger's ballot, or which disagreement between the roll and the bylaws, an error names.
+- Reading the files is only tested, and nothing proves that a good file is accepted. That includes matching names and ids, taking a ballot in several names as one from each, refusing a line break in a cell, reading a threshold, an amount of money or a casting vote, stopping if the ledger or its rule is missing, and giving each unit its owners and each motion its ballots.
+- So is the report's wording. That includes each margin's digits, which column an outcome or a figure goes in, the table of suspended units and where it says "eligible" or "tied".
+- So are the Python code, and what a motion turns on.
+- So are the list of ballots that were set aside, and the reason given for each.
+- So is which stranger's ballot, or which disagreement between the roll and the bylaws, an error names.
 
-test/small.py tests these together. It compares both counts' outcomes and figures, what each motion turns on, the suspended units, the ballots set aside and those that stop the count with an independent model, on small random meetings. test/large.py does the same on 20,000 units, test/arrears.py on up to 5,000 units with a ledger, and test/ties.py on small, close meetings with casting votes. test/growth.py checks that the time grows in step with the numbers of buildings, motions, proxies and charges.
+## Running the proofs and tests
+    stet prove --thorough
+    stet test --thorough --scripts
+
+A module's tests are beside it in src/. Those of the whole command are in src/main.tests and src/command/, where support.tests says how to describe a meeting.
+
+The scripts in test/ run the built program. Four of them draw random meetings, and compare the whole report, or the ballot that stops the count, with the independent model in test/model.py. Of those, small.py draws small meetings, large.py draws one of 20,000 units, arrears.py draws up to 5,000 units with a ledger, and ties.py draws close meetings with casting votes. Another, growth.py, checks that the time grows in step with the numbers of buildings, motions, proxies and charges.
